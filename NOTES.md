@@ -13,3 +13,6 @@
 5. Ancestry and distances in a skeleton match the original.
 6. An edge's summary covers the stretch that it replaces: each edge once, in order, and nothing else.
 7. Parent links that aren't a forest, or a node that doesn't exist, are refused and never get an answer.
+
+## Other rules
+- If a list of parents has several faults, an unknown parent is reported before a cycle, and the lowest-numbered node with that fault is named.

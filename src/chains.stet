@@ -1,0 +1,45 @@
+// The index itself: a forest that's cut into chains (a heavy path decomposition).
+//
+// A node is known here by its position in a depth-first order. A chain is a run of positions in
+// which each is the parent of the next, so moving up a chain is a subtraction. If each node's
+// largest child comes first, then leaving a chain at least doubles the size of the subtree, so no
+// climb leaves more than log2(size) chains.
+
+// Each position repeats its chain's top and exit, so that crossing a chain takes a single read.
+// The exit is the top's parent, or the top itself if that's a root.
+type Slot { top: u32, exit: u32, depth: u32 }
+
+pub type Chains { slots: List<Slot> }
+
+pub fn Chains.new(capacity: Size) -> Chains {
+  var slots = List<Slot>()
+  slots.reserve_exact(capacity)
+  Chains { slots }
+}
+
+// Adds the next node of a depth-first order, given its parent's position.
+pub fn Chains.push(edit self, link: Int?) {
+  at = u32(@slots.size)
+  slot = match link {
+    none => Slot { top: at, exit: at, depth: 0 }
+    some(parent) if parent + 1 == at => Slot { ..@slots[parent], depth: @slots[parent].depth + 1 }
+    some(parent) => Slot { top: at, exit: u32(parent), depth: @slots[parent].depth + 1 }
+  }
+
+  @slots.push(slot)
+}
+
+pub fn Chains.depth(self, at: Int) -> Int { @slots[at].depth }
+
+// Returns the position that's `height` edges above another, or none if that's past the root.
+pub fn Chains.ancestor(self, from: Int, height: Int) -> Int? {
+  if not 0 <= height <= @depth(from) { return none }
+
+  var at = from, left = height
+  while left > at - @slots[at].top {
+    left -= at - @slots[at].top + 1
+    at = @slots[at].exit
+  }
+
+  at - left
+}
