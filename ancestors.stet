@@ -66,6 +66,36 @@ pub fn Forest.ancestor_at_depth(self, node: Int, depth: Int) -> Int? fails Unkno
   if depth < 0 { none } else { @ancestor(node, own_depth - depth) }
 }
 
+// The deepest node that's at or above both a and b. Returns none if they're unrelated, which is to
+// say in separate trees.
+pub fn Forest.common_ancestor(self, a: Int, b: Int) -> Int? fails UnknownNode {
+  @node_at(try @chains.common_ancestor(@position(a), @position(b)))
+}
+
+// The deepest node that's at or above all of the given ones. Returns none if any two of them are
+// unrelated, or if the list is empty.
+pub fn Forest.common_ancestor_of_all(self, nodes: [Int]) -> Int? fails UnknownNode {
+  // A subtree is one run of positions, so if it holds the first and the last, it holds them all.
+  positions = nodes.map(node => @position(node))
+  @node_at(try @chains.common_ancestor(try positions.min(), try positions.max()))
+}
+
+// Whether `ancestor` is at or above `node`. A node counts as its own ancestor.
+pub fn Forest.is_ancestor(self, ancestor: Int, node: Int) -> Bool fails UnknownNode {
+  @common_ancestor(ancestor, node) == ancestor
+}
+
+// Whether two nodes are in the same tree.
+pub fn Forest.are_related(self, a: Int, b: Int) -> Bool fails UnknownNode {
+  @common_ancestor(a, b) is not none
+}
+
+// The number of edges between two nodes, or none if they're unrelated.
+pub fn Forest.distance(self, a: Int, b: Int) -> Int? fails UnknownNode {
+  top = try @chains.common_ancestor(@position(a), @position(b))
+  @depth(a) + @depth(b) - 2 * @chains.depth(top)
+}
+
 // Each node number that a caller gives us is checked here.
 fn Forest.position(self, node: Int) -> Int fails UnknownNode {
   Int(@positions.get(node) else fail UnknownNode { node })

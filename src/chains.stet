@@ -43,3 +43,19 @@ pub fn Chains.ancestor(self, from: Int, height: Int) -> Int? {
 
   at - left
 }
+
+// Returns the deepest position that's at or above both, or none if they're in separate trees.
+//
+// In a depth-first order, that's the later one's nearest ancestor that doesn't come after the
+// earlier one. So only the later one has to climb.
+pub fn Chains.common_ancestor(self, a: Int, b: Int) -> Int? {
+  earlier = min(a, b)
+  var at = max(a, b)
+  while @slots[at].top > earlier {
+    slot = @slots[at]
+    if slot.exit == slot.top { return none }
+    at = slot.exit
+  }
+
+  min(at, earlier)
+}

@@ -11,3 +11,24 @@ pub fn lineage(parents: [Int?], node: Int) -> List<Int> {
 
   nodes
 }
+
+pub fn common_ancestor(parents: [Int?], nodes: [Int]) -> Int? {
+  // Going down from their roots, the lineages agree until they part.
+  descents = nodes.map(node => lineage(parents, node).reversed())
+  var deepest: Int? = none
+  for depth, node in try descents.first() {
+    if descents.all(descent => descent.get(depth) == node) { deepest = node }
+  }
+
+  deepest
+}
+
+// The nodes on the way from one node to another, including both.
+pub fn path(parents: [Int?], from: Int, to: Int) -> List<Int>? {
+  top = try common_ancestor(parents, [from, to])
+  up = lineage(parents, from)
+  down = lineage(parents, to).reversed()
+  up[..try up.find(top)] + down[(try down.find(top))..]
+}
+
+pub fn distance(parents: [Int?], a: Int, b: Int) -> Int? { (try path(parents, a, b)).size - 1 }

@@ -58,3 +58,13 @@ pub fn is_on_cycle(parents: [Int?], node: Int) -> Bool {
 pub fn has_cycle(parents: [Int?]) -> Bool {
   parents.size.any_below(node => is_on_cycle(parents, node))
 }
+
+// Every forest of a size, with every way of numbering it.
+pub fn all_forests(size: Size) -> List<List<Int?>> {
+  all_links(size).filter(parents => not has_cycle(parents))
+}
+
+// Some nodes of a forest, chosen at random. They may repeat.
+pub fn pick(edit rng: random.Rng, parents: [Int?], count: Size) -> List<Int> {
+  List.filled_by(count, _ => rng.below(parents.size))
+}
