@@ -3,6 +3,8 @@
 
 pub module
 
+part src/paths
+
 import ./src/chains { Chains }
 import ./src/order
 

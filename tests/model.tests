@@ -32,3 +32,17 @@ pub fn path(parents: [Int?], from: Int, to: Int) -> List<Int>? {
 }
 
 pub fn distance(parents: [Int?], a: Int, b: Int) -> Int? { (try path(parents, a, b)).size - 1 }
+
+// The nodes that are on all three paths between three nodes.
+pub fn meeting_points(parents: [Int?], a: Int, b: Int, c: Int) -> List<Int>? {
+  (ab, bc, ac) = (try path(parents, a, b), try path(parents, b, c), try path(parents, a, c))
+  ab.filter(node => bc.has(node) and ac.has(node))
+}
+
+// The nodes of the path from a to b that are also on the path from c to d. Returns none unless all
+// four are in one tree.
+pub fn overlap(parents: [Int?], a: Int, b: Int, c: Int, d: Int) -> List<Int>? {
+  if common_ancestor(parents, [a, b, c, d]) is none { return none }
+  second = try path(parents, c, d)
+  (try path(parents, a, b)).filter(node => second.has(node))
+}

@@ -1,0 +1,70 @@
+// Questions about paths. A path is named by its two ends, and includes both.
+
+part of ancestors
+
+// What two paths have in common.
+pub type Overlap =
+  // They share the path between these nodes, which are in the order that the first path reaches
+  // them. If the paths only touch, the two are the same node.
+  | along(from: Int, to: Int)
+  // They're in the same tree, but share no node.
+  | apart
+  // Their four ends aren't all in the same tree.
+  | unrelated
+
+// The nodes on the way from one node to another, or none if the two are unrelated.
+pub fn Forest.path(self, from: Int, to: Int) -> List<Int>? fails UnknownNode {
+  top = try @common_ancestor(from, to)
+  @climb(from, top) + [top] + @climb(to, top).reversed()
+}
+
+// The nodes from `bottom` up to its ancestor `top`, which is left out.
+fn Forest.climb(self, bottom: Int, top: Int) -> List<Int> fails UnknownNode {
+  var nodes = List<Int>(), at = @position(bottom)
+  for _ in @depth(top)..@depth(bottom) {
+    nodes.push(@node_at(at))
+    at = @chains.ancestor(at, 1) else panic("a node that's below another has a parent")
+  }
+
+  nodes
+}
+
+// The node that's `steps` edges along a path, found without listing the path. Returns none if the
+// ends are unrelated, or if `steps` is negative or goes past the end.
+pub fn Forest.node_on_path(self, from: Int, to: Int, steps: Int) -> Int? fails UnknownNode {
+  top = try @common_ancestor(from, to)
+  rise = @depth(from) - @depth(top)
+  length = rise + @depth(to) - @depth(top)
+  if steps <= rise { @ancestor(from, steps) } else { @ancestor(to, length - steps) }
+}
+
+// Whether there's a path between `from` and `to`, and `node` is on it.
+pub fn Forest.path_has(self, from: Int, to: Int, node: Int) -> Bool fails UnknownNode {
+  @meeting_point(from, to, node) == node
+}
+
+// The one node that's on all three paths between a, b and c. It's also where c joins the path from
+// a to b, and what the common ancestor of a and b would be if c were the root. Returns none unless
+// all three are in the same tree.
+pub fn Forest.meeting_point(self, a: Int, b: Int, c: Int) -> Int? fails UnknownNode {
+  (x, y, z) = (@position(a), @position(b), @position(c))
+  xy = try @chains.common_ancestor(x, y)
+  yz = try @chains.common_ancestor(y, z)
+  xz = try @chains.common_ancestor(x, z)
+
+  // Two of these are the same node, and the answer is the third, which is at or below them.
+  @node_at(max(xy, max(yz, xz)))
+}
+
+// Finds what two paths share. Each is given as its two ends.
+pub fn Forest.overlap(self, first: (Int, Int), second: (Int, Int)) -> Overlap fails UnknownNode {
+  (a, b) = first
+  (c, d) = second
+
+  // These are the nodes of the first path that are nearest to each end of the second.
+  (some(near_c), some(near_d)) =
+    (@meeting_point(a, b, c), @meeting_point(a, b, d)) else return :unrelated
+
+  if not @path_has(c, d, near_c) { return :apart }
+  if @path_has(a, near_d, near_c) { :along(near_c, near_d) } else { :along(near_d, near_c) }
+}
