@@ -16,3 +16,4 @@
 
 ## Other rules
 - If a list of parents has several faults, an unknown parent is reported before a cycle, and the lowest-numbered node with that fault is named.
+- A skeleton's order depends only on the forest and on which nodes were chosen. Its trees go by their roots' numbers. Under each node of the forest, the branch with the most nodes goes first, and ties and the other branches go by the child's number.

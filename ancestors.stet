@@ -3,7 +3,7 @@
 
 pub module
 
-part src/paths
+part src/paths, src/skeleton
 
 import ./src/chains { Chains }
 import ./src/order

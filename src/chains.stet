@@ -59,3 +59,17 @@ pub fn Chains.common_ancestor(self, a: Int, b: Int) -> Int? {
 
   min(at, earlier)
 }
+
+// Given positions in order, returns them and the common ancestor of every pair, in order and once
+// each. It's enough to look at neighbors, since any pair's common ancestor is also that of two
+// neighbors between them.
+pub fn Chains.with_forks(self, chosen: [Int]) -> List<Int> {
+  var kept = copy chosen
+  for i in 1..chosen.size {
+    if @common_ancestor(chosen[i - 1], chosen[i]) is some(fork) { kept.push(fork) }
+  }
+
+  kept.sort()
+  kept.dedup()
+  kept
+}

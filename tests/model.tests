@@ -46,3 +46,15 @@ pub fn overlap(parents: [Int?], a: Int, b: Int, c: Int, d: Int) -> List<Int>? {
   second = try path(parents, c, d)
   (try path(parents, a, b)).filter(node => second.has(node))
 }
+
+// The chosen nodes, and the common ancestor of every pair of them.
+pub fn skeleton_nodes(parents: [Int?], chosen: [Int]) -> Set<Int> {
+  var nodes = Set.of(chosen)
+  for i, a in chosen {
+    for b in chosen[..i] {
+      if common_ancestor(parents, [a, b]) is some(fork) { nodes.add(fork) }
+    }
+  }
+
+  nodes
+}
