@@ -3,7 +3,7 @@
 
 pub module
 
-part src/paths, src/skeleton
+part src/paths, src/skeleton, src/summaries
 
 import ./src/chains { Chains }
 import ./src/order

@@ -1,0 +1,69 @@
+import ancestors { Forest, NotAnAncestor, UnknownNode }
+import random
+import ./model
+import ./samples { Shape, two_trees }
+
+fn add(upper: Int, lower: Int) -> Int { upper + lower }
+
+// With these two, a summary lists its edges by their lower ends, so it shows any edge that's lost,
+// repeated or out of order.
+fn alone(node: Int) -> List<Int> { [node] }
+fn joined(upper: List<Int>, lower: List<Int>) -> List<Int> { upper + lower }
+
+test "a stretch covers the edges below its top, in order" {
+  summarized = Forest(two_trees).summarize(alone, joined)
+  expect summarized.stretch(0, 8) == [2, 5, 8] and summarized.stretch(2, 5) == [5]
+  expect summarized.stretch(5, 5) is none
+}
+
+test "a stretch has to run from a node down to its descendant" {
+  summarized = Forest(two_trees).summarize(_ => 1, add)
+  expect summarized.stretch(each(6, 4, 9), 3) fails NotAnAncestor { bottom: 3, .. }
+  expect summarized.stretch(each(0, 11), 11) fails UnknownNode { node: 11 }
+  expect "{NotAnAncestor { top: 6, bottom: 3 }}" == "node 6 isn't an ancestor of node 3"
+}
+
+test "each edge is asked for its value once, and a root isn't asked" {
+  var asked = List<Int>()
+  _ = Forest(two_trees).summarize(node => {
+    asked.push(node)
+    1
+  }, add)
+
+  expect asked.sorted() == [1, 2, 3, 4, 5, 6, 7, 8, 10]
+}
+
+data NoValue { node: Int }
+
+test "the caller's own failure to find a value is passed on" {
+  forest = Forest(two_trees)
+  expect forest.summarize(
+    node => if node == 5 { fail NoValue { node } } else { 1 },
+    add,
+  ) fails NoValue { node: 5 }
+}
+
+fn first_known(upper: Int?, lower: Int?) -> Int? { upper else lower }
+
+fn if_odd(node: Int) -> Int? {
+  if node % 2 == 1 { node } else { none }
+}
+
+test "a summary may itself be optional" {
+  summarized = Forest(two_trees).summarize(if_odd, first_known)
+  expect summarized.stretch(0, 7) is some(some(5))
+  expect summarized.stretch(0, 2) is some(none)
+  expect summarized.stretch(2, 2) is none
+}
+
+test "stretches match the model" (shape: Shape, size: u8, seed: Int) {
+  parents = samples.forest(shape, Int(size) + 1, seed)
+  summarized = Forest(parents).summarize(alone, joined)
+  var rng = random.new(seed)
+  for bottom in samples.pick(edit rng, parents, 8) {
+    lineage = model.lineage(parents, bottom)
+    for height in 1..lineage.size {
+      expect summarized.stretch(lineage[height], bottom) == lineage[..height].reversed()
+    }
+  }
+}
