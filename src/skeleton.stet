@@ -5,55 +5,69 @@ part of ancestors
 // The chosen nodes and their pairwise deepest common ancestors. It has a tree for each of the
 // forest's trees that something was chosen from. Nodes keep the numbers that they have in the
 // forest, but a skeleton stands alone, and can outlive it.
-pub type Skeleton {
+pub type Skeleton<Summary: Owned> {
   // Each member is followed at once by all of its descendants, so a loop meets parents before their
   // children, and a reverse loop meets children first.
-  pub readonly members: List<Member>,
+  pub readonly members: List<Member<Summary>>,
   indexes: Map<Int, Int>,  // Where each node is in `members`.
 }
 
-pub data Member {
+pub data Member<Summary: Owned> {
   node: Int,
-  is_chosen: Bool,  // If not, it's only here as a fork between chosen nodes.
-  level: Int,       // How many members are above it.
-  edge: Edge?,      // The way up, or none at the top of a tree.
+  is_chosen: Bool,       // If not, it's only here as a fork between chosen nodes.
+  level: Int,            // How many members are above it.
+  edge: Edge<Summary>?,  // The way up, or none at the top of a tree.
 }
 
 // Stands for the stretch of the forest between a member and the nearest member above it.
-pub data Edge {
+pub data Edge<Summary: Owned> {
   parent: Int,  // The node at the top of the stretch.
   length: Int,  // How many of the forest's edges it replaces.
+  summary: Summary,
 }
 
 // Builds the skeleton of some nodes, which may repeat and be in any order. For k nodes out of n,
-// this takes O(k log k + k log n) time.
-pub fn Forest.skeleton(self, chosen: [Int]) -> Skeleton fails UnknownNode {
+// this takes O(k log k + k log n) time. Its edges have a length, and no other summary.
+pub fn Forest.skeleton(self, chosen: [Int]) -> Skeleton<()> fails UnknownNode {
+  @skeleton_with(chosen, (_, _) => ())
+}
+
+// The same, but calls `summary_of(top, bottom)` with the two ends of each edge for its summary. To
+// combine values along the edge, use `summarize`, which doesn't have to walk the stretch.
+pub fn Forest.skeleton_with<Summary: Owned, E>(
+  self,
+  chosen: [Int],
+  summary_of: fn(Int, Int) -> Summary fails E,
+) -> Skeleton<Summary> fails UnknownNode | E {
   picked = chosen.map(node => @position(node)).sorted()
   kept = @chains.with_forks(picked)
 
-  var skeleton = Skeleton { members: [], indexes: Map() }
+  var skeleton = Skeleton<Summary> { members: [], indexes: Map() }
   for i, at in kept {
+    node = @node_at(at)
+    is_chosen = picked.get(picked.partition_point(other => other < at)) == at
+
     // Where a member forks from the one before it is the nearest member above it.
     above = if i == 0 { none } else { @chains.common_ancestor(kept[i - 1], at) }
-    edge = above.map(top => Edge {
-      parent: @node_at(top),
-      length: @chains.depth(at) - @chains.depth(top),
+    edge = above.map(top => {
+      parent = @node_at(top)
+      length = @chains.depth(at) - @chains.depth(top)
+      Edge { parent, length, summary: summary_of(parent, node) }
     })
 
-    is_chosen = picked.get(picked.partition_point(other => other < at)) == at
-    skeleton.add(@node_at(at), is_chosen, edge)
+    skeleton.add(node, is_chosen, edge)
   }
 
   skeleton
 }
 
-fn Skeleton.add(edit self, node: Int, is_chosen: Bool, take edge: Edge?) {
+fn Skeleton.add(edit self, node: Int, is_chosen: Bool, take edge: Edge<Summary>?) {
   level = if edge is some(up) { @top_of(up).level + 1 } else { 0 }
   @indexes[node] = @members.size
   @members.push(Member { node, is_chosen, level, edge })
 }
 
-fn Skeleton.top_of(self, edge: Edge) -> read Member {
+fn Skeleton.top_of(self, edge: Edge<Summary>) -> read Member<Summary> {
   @members[@index_of(edge.parent) else panic("a parent is added before its children")]
 }
 
@@ -64,7 +78,7 @@ pub fn Skeleton.nodes(self) -> List<Int> { @members.map(member => member.node) }
 pub fn Skeleton.index_of(self, node: Int) -> Int? { try @indexes.get(node) }
 
 // This and the questions below fail for a node that isn't a member.
-pub fn Skeleton.member(self, node: Int) -> read Member fails UnknownNode {
+pub fn Skeleton.member(self, node: Int) -> read Member<Summary> fails UnknownNode {
   @members[@index_of(node) else fail UnknownNode { node }]
 }
 

@@ -68,6 +68,13 @@ pub fn SummarizedForest.stretch(self, top: Int, bottom: Int) -> Summary?
   some(@summary_between(@forest.position(top), @forest.position(bottom)))
 }
 
+// Builds the skeleton of some nodes, in which each edge has the summary of the stretch it replaces.
+pub fn SummarizedForest.skeleton(self, chosen: [Int]) -> Skeleton<Summary> fails UnknownNode {
+  @forest.skeleton_with(chosen, (top, bottom) => {
+    @summary_between(@forest.position(top), @forest.position(bottom))
+  })
+}
+
 // Takes positions, of which `top` has to be strictly above `bottom`.
 fn SummarizedForest.summary_between(self, top: Int, bottom: Int) -> Summary {
   first = @longest_hop(bottom, top)

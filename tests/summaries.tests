@@ -67,3 +67,29 @@ test "stretches match the model" (shape: Shape, size: u8, seed: Int) {
     }
   }
 }
+
+test "a skeleton's edge has the total of the edges that it replaces" {
+  skeleton = Forest(two_trees).summarize(node => 10 * node, add).skeleton([8, 6, 4])
+  expect skeleton.nodes() == [0, 1, 6, 4, 8]
+  expect skeleton.members.map(member => member.edge?.summary) == [none, 10, 90, 40, 150]
+}
+
+test "a summary can be made from an edge's two ends" {
+  skeleton = Forest(two_trees).skeleton_with([6, 4], (top, bottom) => "{top} to {bottom}")
+  expect skeleton.members.filter_map(member => member.edge?.summary) == ["1 to 6", "1 to 4"]
+}
+
+test "each edge of a skeleton summarizes just its own stretch" (shape: Shape, size: u8, seed: Int) {
+  parents = samples.forest(shape, Int(size) + 1, seed)
+  var rng = random.new(seed)
+  chosen = samples.pick(edit rng, parents, 8)
+  skeleton = Forest(parents).summarize(alone, joined).skeleton(chosen)
+
+  kept = model.skeleton_nodes(parents, chosen)
+  expect Set.of(skeleton.nodes()) == kept
+  for member in skeleton.members {
+    lineage = model.lineage(parents, member.node)
+    length = lineage.find_where(node => node != member.node and kept.has(node))
+    expect member.edge?.summary == length.map(edges => lineage[..edges].reversed())
+  }
+}
