@@ -35,6 +35,7 @@ pub fn Forest.new(parents: [Int?]) -> Forest fails InvalidForest {
 
   var chains = Chains.new(nodes.size)
   for node in nodes {
+    // allow(slow-guard): it takes O(log n) time, and with it no answer has to trust the order.
     chains.push(parents[node].map(parent => Int(positions[parent])))
   }
 

@@ -5,20 +5,49 @@
 // largest child comes first, then leaving a chain at least doubles the size of the subtree, so no
 // climb leaves more than log2(size) chains.
 
+part chains_lemmas
+
 // Each position repeats its chain's top and exit, so that crossing a chain takes a single read.
 // The exit is the top's parent, or the top itself if that's a root.
 type Slot { top: u32, exit: u32, depth: u32 }
 
 pub type Chains { slots: List<Slot> }
+  claim every at in 0..@slots.size { is_linked(@slots, at) }
+
+  // The order is depth first: nothing between a parent and its child links to before that parent.
+  claim every child in 0..@slots.size {
+    every other in 0..child {
+      if parent_in(@slots, child) is some(parent) and parent < other {
+        parent_in(@slots, other) is some(inner) and inner >= parent
+      }
+    }
+  }
 
 pub fn Chains.new(capacity: Size) -> Chains {
+  claim result.size() == 0
+
   var slots = List<Slot>()
   slots.reserve_exact(capacity)
   Chains { slots }
 }
 
+pub fn Chains.size(self) -> Int { @slots.size }
+
 // Adds the next node of a depth-first order, given its parent's position.
 pub fn Chains.push(edit self, link: Int?) {
+  require @can_come_next(link)
+
+  claim @size() == (old self).size() + 1 and @parent((old self).size()) == link
+  claim every other in 0..(old self).size() { @parent(other) == (old self).parent(other) }
+
+  prove if link is some(parent) {
+    every other in parent + 1..@size() {
+      parent_in(@slots, other) is some(inner) and inner >= parent
+    }
+  } by {
+    subtree_is_a_run(self, link else 0, @size() - 1)
+  }
+
   at = u32(@slots.size)
   slot = match link {
     none => Slot { top: at, exit: at, depth: 0 }
@@ -29,18 +58,37 @@ pub fn Chains.push(edit self, link: Int?) {
   @slots.push(slot)
 }
 
-pub fn Chains.depth(self, at: Int) -> Int { @slots[at].depth }
+// In a depth-first order, the next node is a root, or else its parent is at or above the last node.
+pub fn Chains.can_come_next(self, link: Int?) -> Bool {
+  parent = link else return true
+  0 <= parent < @slots.size and @common_ancestor(parent, @slots.size - 1) == parent
+}
+
+pub fn Chains.depth(self, at: Int) -> Int {
+  claim result == @depth_of(at)
+
+  proof depth_is_stored(self, at)
+  @slots[at].depth
+}
 
 // Returns the position that's `height` edges above another, or none if that's past the root.
 pub fn Chains.ancestor(self, from: Int, height: Int) -> Int? {
+  claim result == @follow(from, height)
+
+  proof follow_ends_at_root(self, from, height)
   if not 0 <= height <= @depth(from) { return none }
 
   var at = from, left = height
   while left > at - @slots[at].top {
+    invariant 0 <= at < @size() and 0 <= left and @follow(at, left) == @follow(from, height)
+    decreases left
+
+    proof follow_chain(self, at, at - @slots[at].top, left)
     left -= at - @slots[at].top + 1
     at = @slots[at].exit
   }
 
+  proof follow_chain(self, at, left, left)
   at - left
 }
 
@@ -49,14 +97,25 @@ pub fn Chains.ancestor(self, from: Int, height: Int) -> Int? {
 // In a depth-first order, that's the later one's nearest ancestor that doesn't come after the
 // earlier one. So only the later one has to climb.
 pub fn Chains.common_ancestor(self, a: Int, b: Int) -> Int? {
+  require 0 <= a < @size(), 0 <= b < @size()
+
+  claim result == @fork_of(a, b)
+
   earlier = min(a, b)
   var at = max(a, b)
+  proof fork_is_symmetric(self, a, b)
+  proof fork_is_nearest_up_to(self, earlier, at)
   while @slots[at].top > earlier {
+    invariant 0 <= at < @size() and @nearest_up_to(at, earlier) == @fork_of(a, b)
+    decreases at
+
+    proof skip_chain(self, at, earlier)
     slot = @slots[at]
     if slot.exit == slot.top { return none }
     at = slot.exit
   }
 
+  proof skip_chain(self, at, earlier)
   min(at, earlier)
 }
 
@@ -72,4 +131,53 @@ pub fn Chains.with_forks(self, chosen: [Int]) -> List<Int> {
   kept.sort()
   kept.dedup()
   kept
+}
+
+// The claims above are written in these terms, which follow one parent link at a time.
+
+spec fn parent_in(slots: [Slot], at: Int) -> Int? {
+  claim if result is some(parent) { 0 <= parent < at < slots.size }
+
+  slot = try slots.get(at)
+  if slot.top < at { at - 1 } else if slot.exit < at { Int(slot.exit) } else { none }
+}
+
+// Whether a slot agrees with its parent's.
+spec fn is_linked(slots: [Slot], at: Int) -> Bool {
+  slot = slots.get(at) else return false
+  depth = if parent_in(slots, at) is some(parent) { slots[parent].depth + 1 } else { 0 }
+  slot.exit <= slot.top <= at
+    and slot.depth == depth
+    and (slot.top == at or (slots[at - 1].top == slot.top and slots[at - 1].exit == slot.exit))
+}
+
+pub spec fn Chains.parent(self, at: Int) -> Int? { parent_in(@slots, at) }
+
+pub spec fn Chains.depth_of(self, at: Int) -> Int {
+  decreases at
+  claim result >= 0
+
+  if @parent(at) is some(parent) { @depth_of(parent) + 1 } else { 0 }
+}
+
+pub spec fn Chains.follow(self, at: Int, steps: Int) -> Int? {
+  claim if result is some(end) { end == at or 0 <= end < at }
+
+  if steps < 0 { none } else if steps == 0 { at } else { @follow(try @parent(at), steps - 1) }
+}
+
+// Whether `top` is `at` or one of its ancestors.
+pub spec fn Chains.is_above(self, top: Int, at: Int) -> Bool {
+  decreases at
+  claim if result { top == at or 0 <= top < at < @slots.size }
+
+  top == at or (@parent(at) is some(parent) and @is_above(top, parent))
+}
+
+// The first position on the way up from `at` that's also above `other`.
+pub spec fn Chains.fork_of(self, at: Int, other: Int) -> Int? {
+  decreases at
+  claim if result is some(fork) { @is_above(fork, at) and @is_above(fork, other) }
+
+  if @is_above(at, other) { at } else { @fork_of(try @parent(at), other) }
 }
