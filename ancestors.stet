@@ -3,7 +3,7 @@
 
 pub module
 
-part src/paths, src/skeleton, src/summaries
+part src/meaning, src/paths, src/skeleton, src/summaries
 
 import ./src/chains { Chains }
 import ./src/order
@@ -24,17 +24,36 @@ pub type Forest {
   chains: Chains,
   nodes: List<u32>,      // The node at each position of the chains.
   positions: List<u32>,  // The position of each node.
+} where is_undone_by(nodes, positions) and is_undone_by(positions, nodes)
+  claim @chains.size() == @nodes.size and @positions.size == @nodes.size
+
+fn is_undone_by(forward: [u32], back: [u32]) -> Bool {
+  every i, target in forward { target < back.size and back[target] == i }
 }
 
 // Indexes the forest in which `parents[n]` is the parent of node n, or none if n is a root. A
 // parent may come before or after its children. This takes linear time.
 pub fn Forest.new(parents: [Int?]) -> Forest fails InvalidForest {
+  claim if succeeds { result.size() == parents.size }
+  claim if succeeds {
+    every node, parent in parents { result.link(node) == parent }
+  }
+
   nodes = order.largest_first(parents)
   var positions = List.filled(nodes.size, u32(0))
   for at, node in nodes { positions[node] = u32(at) }
 
   var chains = Chains.new(nodes.size)
-  for node in nodes {
+  for at, node in nodes {
+    invariant chains.size() == at
+    invariant every done in 0..at {
+      nodes[done] < parents.size and match parents[nodes[done]] {
+        some(parent) =>
+          0 <= parent < positions.size and chains.parent(done) == Int(positions[parent])
+        none => chains.parent(done) is none
+      }
+    }
+
     // allow(slow-guard): it takes O(log n) time, and with it no answer has to trust the order.
     chains.push(parents[node].map(parent => Int(positions[parent])))
   }
@@ -46,25 +65,46 @@ pub fn Forest.new(parents: [Int?]) -> Forest fails InvalidForest {
 pub fn Forest.size(self) -> Int { @nodes.size }
 
 // The number of edges between a node and its root.
-pub fn Forest.depth(self, node: Int) -> Int fails UnknownNode { @chains.depth(@position(node)) }
+pub fn Forest.depth(self, node: Int) -> Int fails UnknownNode {
+  claim succeeds == @has(node)
+  claim if succeeds { result == @depth_of(node) }
+
+  @chains.depth(@position(node))
+}
 
 // Returns none for a root.
-pub fn Forest.parent(self, node: Int) -> Int? fails UnknownNode { @ancestor(node, 1) }
+pub fn Forest.parent(self, node: Int) -> Int? fails UnknownNode {
+  claim succeeds == @has(node)
+  claim if succeeds { result == @link(node) }
+
+  @ancestor(node, 1)
+}
 
 // The root of the tree that a node is in.
 pub fn Forest.root(self, node: Int) -> Int fails UnknownNode {
+  claim succeeds == @has(node)
+  claim if succeeds { result == @follow(node, @depth_of(node)) }
+
   @ancestor_at_depth(node, 0) else panic("every node has a root")
 }
 
 // The ancestor that's `height` edges above a node, so 0 gives the node and 1 its parent. Returns
 // none if the height is negative, or goes past the root.
 pub fn Forest.ancestor(self, node: Int, height: Int) -> Int? fails UnknownNode {
+  claim succeeds == @has(node)
+  claim if succeeds { result == @follow(node, height) }
+
   @node_at(try @chains.ancestor(@position(node), height))
 }
 
 // The ancestor that's `depth` edges below the root. Returns none if the depth is negative, or the
 // node isn't that deep.
 pub fn Forest.ancestor_at_depth(self, node: Int, depth: Int) -> Int? fails UnknownNode {
+  claim succeeds == @has(node)
+  claim if succeeds {
+    result == if depth < 0 { none } else { @follow(node, @depth_of(node) - depth) }
+  }
+
   own_depth = @depth(node)
   if depth < 0 { none } else { @ancestor(node, own_depth - depth) }
 }
@@ -72,6 +112,18 @@ pub fn Forest.ancestor_at_depth(self, node: Int, depth: Int) -> Int? fails Unkno
 // The deepest node that's at or above both a and b. Returns none if they're unrelated, which is to
 // say in separate trees.
 pub fn Forest.common_ancestor(self, a: Int, b: Int) -> Int? fails UnknownNode {
+  claim succeeds == (@has(a) and @has(b))
+  claim if succeeds { result == @fork_of(a, b) }
+
+  // No shared ancestor is missed, and none is deeper than the answer.
+  claim if succeeds {
+    every top in 0..@size() {
+      (@is_above(top, a) and @is_above(top, b)) == (result is some(fork) and @is_above(top, fork))
+    }
+  } by {
+    chains.fork_is_deepest(@chains, @positions[a], @positions[b], @positions[top])
+  }
+
   @node_at(try @chains.common_ancestor(@position(a), @position(b)))
 }
 
@@ -85,16 +137,27 @@ pub fn Forest.common_ancestor_of_all(self, nodes: [Int]) -> Int? fails UnknownNo
 
 // Whether `ancestor` is at or above `node`. A node counts as its own ancestor.
 pub fn Forest.is_ancestor(self, ancestor: Int, node: Int) -> Bool fails UnknownNode {
+  claim succeeds == (@has(ancestor) and @has(node))
+  claim if succeeds { result == @is_above(ancestor, node) }
+
   @common_ancestor(ancestor, node) == ancestor
 }
 
 // Whether two nodes are in the same tree.
 pub fn Forest.are_related(self, a: Int, b: Int) -> Bool fails UnknownNode {
+  claim succeeds == (@has(a) and @has(b))
+  claim if succeeds { result == (@fork_of(a, b) is not none) }
+
   @common_ancestor(a, b) is not none
 }
 
 // The number of edges between two nodes, or none if they're unrelated.
 pub fn Forest.distance(self, a: Int, b: Int) -> Int? fails UnknownNode {
+  claim succeeds == (@has(a) and @has(b))
+  claim if succeeds {
+    result == @fork_of(a, b).map(top => @depth_of(a) + @depth_of(b) - 2 * @depth_of(top))
+  }
+
   top = try @chains.common_ancestor(@position(a), @position(b))
   @depth(a) + @depth(b) - 2 * @chains.depth(top)
 }

@@ -88,7 +88,7 @@ proof fn subtree_is_a_run(chains: Chains, top: Int, bottom: Int) {
   }
 }
 
-proof fn fork_is_deepest(chains: Chains, at: Int, other: Int, top: Int) {
+pub proof fn fork_is_deepest(chains: Chains, at: Int, other: Int, top: Int) {
   decreases at
   claim (chains.is_above(top, at) and chains.is_above(top, other))
     == (chains.fork_of(at, other) is some(fork) and chains.is_above(top, fork))
