@@ -123,13 +123,35 @@ pub fn Chains.common_ancestor(self, a: Int, b: Int) -> Int? {
 // each. It's enough to look at neighbors, since any pair's common ancestor is also that of two
 // neighbors between them.
 pub fn Chains.with_forks(self, chosen: [Int]) -> List<Int> {
+  proved require chosen.is_sorted()
+
+  claim is_increasing(result) and result.size <= max(2 * chosen.size - 1, 0)
+  claim every at in result { @is_fork_of(at, chosen) }
+  claim every at in chosen { result.has(at) }
+  claim every a in result {
+    every b in result { @keeps_fork(result, a, b) }
+  } by {
+    forks_are_closed(self, chosen, result, a, b)
+  }
+
   var kept = copy chosen
   for i in 1..chosen.size {
+    invariant kept.size < chosen.size + i
+    invariant every at in kept { @is_fork_of(at, chosen) }
+    invariant every at in chosen { kept.has(at) }
+    invariant every j in 1..i { @keeps_fork(kept, chosen[j - 1], chosen[j]) }
+
     if @common_ancestor(chosen[i - 1], chosen[i]) is some(fork) { kept.push(fork) }
   }
 
   kept.sort()
   kept.dedup()
+  prove every i in 0..chosen.size {
+    every j in 0..chosen.size { @keeps_fork(kept, chosen[i], chosen[j]) }
+  } by {
+    neighbors_are_enough(self, chosen, kept, min(i, j), max(i, j))
+  }
+
   kept
 }
 
@@ -180,4 +202,21 @@ pub spec fn Chains.fork_of(self, at: Int, other: Int) -> Int? {
   claim if result is some(fork) { @is_above(fork, at) and @is_above(fork, other) }
 
   if @is_above(at, other) { at } else { @fork_of(try @parent(at), other) }
+}
+
+pub spec fn Chains.keeps_fork(self, kept: [Int], a: Int, b: Int) -> Bool {
+  if @fork_of(a, b) is some(fork) { kept.has(fork) } else { true }
+}
+
+// A chosen position counts, as its own fork with itself.
+pub spec fn Chains.is_fork_of(self, at: Int, chosen: [Int]) -> Bool {
+  any a in chosen {
+    any b in chosen { @fork_of(a, b) == at }
+  }
+}
+
+pub spec fn is_increasing(positions: [Int]) -> Bool {
+  every j in 0..positions.size {
+    every i in 0..j { positions[i] < positions[j] }
+  }
 }

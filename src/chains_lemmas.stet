@@ -118,3 +118,92 @@ proof fn fork_is_nearest_up_to(chains: Chains, earlier: Int, later: Int) {
     }
   }
 }
+
+// Of three positions in order, the outer two fork where the middle one forks from one of them.
+proof fn fork_of_outer_pair(chains: Chains, a: Int, b: Int, c: Int) {
+  require a <= b <= c
+
+  claim if chains.fork_of(a, c) is some(fork) {
+    chains.fork_of(a, b) == fork or chains.fork_of(b, c) == fork
+  }
+
+  if chains.fork_of(a, c) is some(fork) {
+    between_is_below(chains, fork, b, c)
+    fork_is_deepest(chains, a, b, fork)
+    fork_is_deepest(chains, b, c, fork)
+    if chains.fork_of(a, b) is some(left) and chains.fork_of(b, c) is some(right) {
+      between_is_below(chains, min(left, right), max(left, right), b)
+      above_is_transitive(chains, left, right, c)
+      above_is_transitive(chains, right, left, a)
+      fork_is_deepest(chains, a, c, min(left, right))
+    }
+  }
+}
+
+// A list that has the chosen positions and their neighbors' forks has the fork of any two of them.
+proof fn neighbors_are_enough(chains: Chains, chosen: [Int], kept: [Int], first: Int, last: Int) {
+  require chosen.is_sorted(), 0 <= first <= last < chosen.size
+  require every at in chosen { kept.has(at) }
+  require every i in 1..chosen.size { chains.keeps_fork(kept, chosen[i - 1], chosen[i]) }
+
+  claim chains.keeps_fork(kept, chosen[first], chosen[last])
+  claim chains.keeps_fork(kept, chosen[last], chosen[first])
+
+  fork_is_symmetric(chains, chosen[first], chosen[last])
+  if first < last {
+    neighbors_are_enough(chains, chosen, kept, first, last - 1)
+    fork_of_outer_pair(chains, chosen[first], chosen[last - 1], chosen[last])
+  }
+}
+
+// Moving down from a position doesn't change its fork with another, unless it was that fork.
+proof fn fork_from_below(chains: Chains, top: Int, at: Int, other: Int) {
+  decreases at
+  claim if chains.is_above(top, at) and not chains.is_above(top, other) {
+    chains.fork_of(at, other) == chains.fork_of(top, other)
+  }
+
+  above_is_transitive(chains, top, at, other)
+  if chains.parent(at) is some(parent) { fork_from_below(chains, top, parent, other) }
+}
+
+// The forks between forks add nothing, since each is also the fork of two chosen positions.
+proof fn forks_are_closed(chains: Chains, chosen: [Int], kept: [Int], x: Int, y: Int) {
+  require kept.has(x), kept.has(y)
+  require any a in chosen { chains.is_above(x, a) }
+  require any b in chosen { chains.is_above(y, b) }
+  require every a in chosen {
+    every b in chosen { chains.keeps_fork(kept, a, b) }
+  }
+
+  claim chains.keeps_fork(kept, x, y)
+
+  if chosen.find_where(a => chains.is_above(x, a)) is some(i)
+      and chosen.find_where(b => chains.is_above(y, b)) is some(j) {
+    spec a = chosen[i]
+    spec b = chosen[j]
+    prove chains.keeps_fork(kept, a, b)
+    between_is_below(chains, min(x, y), max(x, y), b)
+    fork_from_below(chains, x, a, b)
+    fork_from_below(chains, y, b, x)
+    fork_is_symmetric(chains, x, b)
+    fork_is_symmetric(chains, x, y)
+  }
+}
+
+// In an ordered list, a position's ancestors are those of its fork with the one before it.
+pub proof fn fork_with_previous_is_nearest(chains: Chains, kept: [Int], i: Int) {
+  require is_increasing(kept), 0 <= i < kept.size
+
+  claim every j in 0..kept.size {
+    (j != i and chains.is_above(kept[j], kept[i]))
+      == (i > 0
+        and chains.fork_of(kept[i - 1], kept[i]) is some(fork)
+        and chains.is_above(kept[j], fork))
+  } by {
+    if i > 0 {
+      between_is_below(chains, kept[j], kept[i - 1], kept[i])
+      fork_is_deepest(chains, kept[i - 1], kept[i], kept[j])
+    }
+  }
+}
