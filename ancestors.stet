@@ -3,7 +3,7 @@
 
 pub module
 
-part src/meaning, src/paths, src/skeleton, src/summaries
+part src/meaning, src/paths, src/skeleton, src/skeleton_lemmas, src/summaries
 
 import ./src/chains { Chains }
 import ./src/order

@@ -1,5 +1,5 @@
 // What the package's answers mean. These definitions follow one parent link at a time, and are only
-// for claims. Each one's own claim ties it to the same definition for positions in the chains.
+// for claims. A definition's own claim ties it to the same definition for positions in the chains.
 
 part of ancestors
 
@@ -48,6 +48,66 @@ pub spec fn Forest.fork_of(self, a: Int, b: Int) -> Int? {
   }
 
   if @is_above(a, b) { a } else { @fork_of(try @link(a), b) }
+}
+
+// Whether some members are the skeleton of a choice. It says nothing of the edges' summaries.
+pub spec fn Forest.is_skeleton_of<Summary: Owned>(
+  self,
+  members: [Member<Summary>],
+  chosen: [Int],
+) -> Bool {
+  members.size <= max(2 * chosen.size - 1, 0)
+    and members.all_distinct(member => member.node)
+    and @has_all_forks(members, chosen)
+    and every member in members {
+      @is_fork_of(member.node, chosen)
+        and member.is_chosen == chosen.has(member.node)
+        and @has_true_edge(member, members)
+    }
+}
+
+// In these two, a chosen node counts as its own fork with itself.
+spec fn Forest.is_fork_of(self, node: Int, chosen: [Int]) -> Bool {
+  any a in chosen {
+    any b in chosen { @fork_of(a, b) == node }
+  }
+}
+
+spec fn Forest.has_all_forks<Summary: Owned>(
+  self,
+  members: [Member<Summary>],
+  chosen: [Int],
+) -> Bool {
+  every a in chosen {
+    every b in chosen {
+      if @fork_of(a, b) is some(fork) { is_member(fork, members) }
+    }
+  }
+}
+
+// A member's edge leads to the nearest member above it, if there is one, and is as long as the
+// stretch between them.
+spec fn Forest.has_true_edge<Summary: Owned>(
+  self,
+  member: Member<Summary>,
+  members: [Member<Summary>],
+) -> Bool {
+  edge = member.edge
+    else return every other in members { not @is_strictly_above(other.node, member.node) }
+
+  is_member(edge.parent, members)
+    and edge.length == @depth_of(member.node) - @depth_of(edge.parent)
+    and every other in members {
+      @is_strictly_above(other.node, member.node) == @is_above(other.node, edge.parent)
+    }
+}
+
+spec fn is_member<Summary: Owned>(node: Int, members: [Member<Summary>]) -> Bool {
+  any member in members { member.node == node }
+}
+
+spec fn Forest.is_strictly_above(self, top: Int, node: Int) -> Bool {
+  top != node and @is_above(top, node)
 }
 
 // A number that falls with each link, which shows that no node is its own ancestor.

@@ -29,6 +29,9 @@ pub data Edge<Summary: Owned> {
 // Builds the skeleton of some nodes, which may repeat and be in any order. For k nodes out of n,
 // this takes O(k log k + k log n) time. Its edges have a length, and no other summary.
 pub fn Forest.skeleton(self, chosen: [Int]) -> Skeleton<()> fails UnknownNode {
+  claim succeeds == every node in chosen { @has(node) }
+  claim if succeeds { @is_skeleton_of(result.members, chosen) }
+
   @skeleton_with(chosen, (_, _) => ())
 }
 
@@ -39,11 +42,16 @@ pub fn Forest.skeleton_with<Summary: Owned, E>(
   chosen: [Int],
   summary_of: fn(Int, Int) -> Summary fails E,
 ) -> Skeleton<Summary> fails UnknownNode | E {
+  claim if succeeds { @is_skeleton_of(result.members, chosen) }
+
   picked = chosen.map(node => @position(node)).sorted()
   kept = @chains.with_forks(picked)
 
   var skeleton = Skeleton<Summary> { members: [], indexes: Map() }
   for i, at in kept {
+    invariant skeleton.members.size == i
+    invariant every j in 0..i { @is_member_for(skeleton.members[j], picked, kept, j) }
+
     node = @node_at(at)
     is_chosen = picked.get(picked.partition_point(other => other < at)) == at
 
@@ -58,6 +66,7 @@ pub fn Forest.skeleton_with<Summary: Owned, E>(
     skeleton.add(node, is_chosen, edge)
   }
 
+  proof members_form_skeleton(self, skeleton.members, chosen, picked, kept)
   skeleton
 }
 

@@ -70,6 +70,8 @@ pub fn SummarizedForest.stretch(self, top: Int, bottom: Int) -> Summary?
 
 // Builds the skeleton of some nodes, in which each edge has the summary of the stretch it replaces.
 pub fn SummarizedForest.skeleton(self, chosen: [Int]) -> Skeleton<Summary> fails UnknownNode {
+  claim if succeeds { @forest.is_skeleton_of(result.members, chosen) }
+
   @forest.skeleton_with(chosen, (top, bottom) => {
     @summary_between(@forest.position(top), @forest.position(bottom))
   })
