@@ -130,6 +130,8 @@ pub fn Forest.common_ancestor(self, a: Int, b: Int) -> Int? fails UnknownNode {
 // The deepest node that's at or above all of the given ones. Returns none if any two of them are
 // unrelated, or if the list is empty.
 pub fn Forest.common_ancestor_of_all(self, nodes: [Int]) -> Int? fails UnknownNode {
+  claim succeeds == every node in nodes { @has(node) }
+
   // A subtree is one run of positions, so if it holds the first and the last, it holds them all.
   positions = nodes.map(node => @position(node))
   @node_at(try @chains.common_ancestor(try positions.min(), try positions.max()))

@@ -14,6 +14,8 @@ pub type Overlap =
 
 // The nodes on the way from one node to another, or none if the two are unrelated.
 pub fn Forest.path(self, from: Int, to: Int) -> List<Int>? fails UnknownNode {
+  claim succeeds == (@has(from) and @has(to))
+
   top = try @common_ancestor(from, to)
   @climb(from, top) + [top] + @climb(to, top).reversed()
 }
@@ -32,6 +34,8 @@ fn Forest.climb(self, bottom: Int, top: Int) -> List<Int> fails UnknownNode {
 // The node that's `steps` edges along a path, found without listing the path. Returns none if the
 // ends are unrelated, or if `steps` is negative or goes past the end.
 pub fn Forest.node_on_path(self, from: Int, to: Int, steps: Int) -> Int? fails UnknownNode {
+  claim succeeds == (@has(from) and @has(to))
+
   top = try @common_ancestor(from, to)
   rise = @depth(from) - @depth(top)
   length = rise + @depth(to) - @depth(top)
@@ -40,6 +44,8 @@ pub fn Forest.node_on_path(self, from: Int, to: Int, steps: Int) -> Int? fails U
 
 // Whether there's a path between `from` and `to`, and `node` is on it.
 pub fn Forest.path_has(self, from: Int, to: Int, node: Int) -> Bool fails UnknownNode {
+  claim succeeds == (@has(from) and @has(to) and @has(node))
+
   @meeting_point(from, to, node) == node
 }
 
@@ -47,6 +53,8 @@ pub fn Forest.path_has(self, from: Int, to: Int, node: Int) -> Bool fails Unknow
 // a to b, and what the common ancestor of a and b would be if c were the root. Returns none unless
 // all three are in the same tree.
 pub fn Forest.meeting_point(self, a: Int, b: Int, c: Int) -> Int? fails UnknownNode {
+  claim succeeds == (@has(a) and @has(b) and @has(c))
+
   (x, y, z) = (@position(a), @position(b), @position(c))
   xy = try @chains.common_ancestor(x, y)
   yz = try @chains.common_ancestor(y, z)
@@ -58,6 +66,8 @@ pub fn Forest.meeting_point(self, a: Int, b: Int, c: Int) -> Int? fails UnknownN
 
 // Finds what two paths share. Each is given as its two ends.
 pub fn Forest.overlap(self, first: (Int, Int), second: (Int, Int)) -> Overlap fails UnknownNode {
+  claim succeeds == (@has(first.0) and @has(first.1) and @has(second.0) and @has(second.1))
+
   (a, b) = first
   (c, d) = second
 

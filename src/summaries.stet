@@ -63,6 +63,8 @@ fn SummarizedForest.shortcut_from(self, edge: Hop<Summary>) -> Hop<Summary> {
 // they're the same node, since there's no edge between them.
 pub fn SummarizedForest.stretch(self, top: Int, bottom: Int) -> Summary?
     fails UnknownNode | NotAnAncestor {
+  claim succeeds == (@forest.has(bottom) and @forest.is_above(top, bottom))
+
   if not @forest.is_ancestor(top, bottom) { fail NotAnAncestor { top, bottom } }
   if top == bottom { return none }
   some(@summary_between(@forest.position(top), @forest.position(bottom)))
@@ -70,6 +72,7 @@ pub fn SummarizedForest.stretch(self, top: Int, bottom: Int) -> Summary?
 
 // Builds the skeleton of some nodes, in which each edge has the summary of the stretch it replaces.
 pub fn SummarizedForest.skeleton(self, chosen: [Int]) -> Skeleton<Summary> fails UnknownNode {
+  claim succeeds == every node in chosen { @forest.has(node) }
   claim if succeeds { @forest.is_skeleton_of(result.members, chosen) }
 
   @forest.skeleton_with(chosen, (top, bottom) => {
