@@ -93,3 +93,22 @@ test "each edge of a skeleton summarizes just its own stretch" (shape: Shape, si
     expect member.edge?.summary == length.map(edges => lineage[..edges].reversed())
   }
 }
+
+// This isn't associative, on purpose. It measures how deeply the calls of `combine` are nested,
+// which grows by one with each hop of a climb.
+fn nesting(upper: Int, lower: Int) -> Int { max(upper, lower) + 1 }
+
+test "a long stretch is summarized in a few hops, and not an edge at a time" {
+  bits = 12
+  parents = List<Int?>.filled_by(1 << bits, node => if node == 0 { none } else { node - 1 })
+  summarized = Forest(parents).summarize(_ => 0, nesting)
+
+  // A shortcut nests two calls for each doubling of its length. After it, a climb takes at most two
+  // hops for each halving.
+  limit = 4 * bits
+  last = parents.size - 1
+  for node in 1..last {
+    expect summarized.stretch(0, node) is some(levels) and levels <= limit
+    expect summarized.stretch(node, last) is some(levels) and levels <= limit
+  }
+}
