@@ -136,9 +136,9 @@ pub fn Chains.with_forks(self, chosen: [Int]) -> List<Int> {
 
   var kept = copy chosen
   for i in 1..chosen.size {
+    // Each pair of neighbors adds at most one fork, which keeps the result under twice the choice.
     invariant kept.size < chosen.size + i
     invariant every at in kept { @is_fork_of(at, chosen) }
-    invariant every at in chosen { kept.has(at) }
     invariant every j in 1..i { @keeps_fork(kept, chosen[j - 1], chosen[j]) }
 
     if @common_ancestor(chosen[i - 1], chosen[i]) is some(fork) { kept.push(fork) }

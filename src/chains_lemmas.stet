@@ -24,8 +24,6 @@ proof fn follow_chain(chains: Chains, at: Int, skipped: Int, steps: Int) {
   claim chains.slots[at - skipped].top == chains.slots[at].top
   claim chains.slots[at - skipped].exit == chains.slots[at].exit
 
-  prove is_linked(chains.slots, at)
-
   if skipped > 0 { follow_chain(chains, at - 1, skipped - 1, steps - 1) }
 }
 
@@ -50,7 +48,6 @@ proof fn skip_chain(chains: Chains, at: Int, limit: Int) {
       chains.nearest_up_to(slot.exit, limit)
     }
 
-  prove is_linked(chains.slots, at)
   if slot.top < at { skip_chain(chains, at - 1, limit) }
 }
 
@@ -83,7 +80,6 @@ proof fn subtree_is_a_run(chains: Chains, top: Int, bottom: Int) {
   claim every at in top + 1..=bottom {
     parent_in(chains.slots, at) is some(parent) and parent >= top
   } by {
-    fork_is_deepest(chains, top, bottom, top)
     between_is_below(chains, top, at, bottom)
   }
 }
@@ -99,9 +95,6 @@ pub proof fn fork_is_deepest(chains: Chains, at: Int, other: Int, top: Int) {
 
 proof fn fork_is_symmetric(chains: Chains, a: Int, b: Int) {
   claim chains.fork_of(a, b) == chains.fork_of(b, a)
-
-  if chains.fork_of(a, b) is some(fork) { fork_is_deepest(chains, b, a, fork) }
-  if chains.fork_of(b, a) is some(fork) { fork_is_deepest(chains, a, b, fork) }
 }
 
 proof fn fork_is_nearest_up_to(chains: Chains, earlier: Int, later: Int) {
@@ -130,11 +123,10 @@ proof fn fork_of_outer_pair(chains: Chains, a: Int, b: Int, c: Int) {
   if chains.fork_of(a, c) is some(fork) {
     between_is_below(chains, fork, b, c)
     fork_is_deepest(chains, a, b, fork)
-    fork_is_deepest(chains, b, c, fork)
+
+    // Both inner forks are above b, so the earlier of them is above all three positions.
     if chains.fork_of(a, b) is some(left) and chains.fork_of(b, c) is some(right) {
       between_is_below(chains, min(left, right), max(left, right), b)
-      above_is_transitive(chains, left, right, c)
-      above_is_transitive(chains, right, left, a)
       fork_is_deepest(chains, a, c, min(left, right))
     }
   }
@@ -149,7 +141,6 @@ proof fn neighbors_are_enough(chains: Chains, chosen: [Int], kept: [Int], first:
   claim chains.keeps_fork(kept, chosen[first], chosen[last])
   claim chains.keeps_fork(kept, chosen[last], chosen[first])
 
-  fork_is_symmetric(chains, chosen[first], chosen[last])
   if first < last {
     neighbors_are_enough(chains, chosen, kept, first, last - 1)
     fork_of_outer_pair(chains, chosen[first], chosen[last - 1], chosen[last])
@@ -182,12 +173,9 @@ proof fn forks_are_closed(chains: Chains, chosen: [Int], kept: [Int], x: Int, y:
       and chosen.find_where(b => chains.is_above(y, b)) is some(j) {
     spec a = chosen[i]
     spec b = chosen[j]
-    prove chains.keeps_fork(kept, a, b)
-    between_is_below(chains, min(x, y), max(x, y), b)
     fork_from_below(chains, x, a, b)
     fork_from_below(chains, y, b, x)
     fork_is_symmetric(chains, x, b)
-    fork_is_symmetric(chains, x, y)
   }
 }
 

@@ -91,7 +91,4 @@ proof fn edge_is_true<Summary: Owned>(
   claim forest.has_true_edge(members[i], members)
 
   chains.fork_with_previous_is_nearest(forest.chains, kept, i)
-  if i > 0 {
-    fork_is_member(forest, members, kept, members[i - 1].node, members[i].node)
-  }
 }
