@@ -1,2 +1,110 @@
 # ancestors
-Indexes a fixed tree for ancestor and path questions, and extracts the small skeleton that connects any chosen handful of its nodes.
+A Stet package that indexes a fixed tree, or several, for ancestor and path questions. It also extracts the *skeleton* of any chosen nodes: just those nodes and the forks between them, joined by edges that summarize the stretches they replace.
+
+## Getting started
+In your project, run `stet add DIR local/ancestors`, where DIR is this folder. Nodes are numbered from 0, and you give each one's parent.
+
+```stet
+import local/ancestors { Forest }
+
+//       0        7
+//      / \
+//     1   2
+//    / \   \
+//   3   4   5
+//            \
+//             6
+const parents: List<Int?> = [none, 0, 0, 1, 1, 2, 5, none]
+const meters_to_parent: List<Int> = [0, 10, 20, 30, 40, 50, 60, 0]
+
+fn add(upper: Int, lower: Int) -> Int { upper + lower }
+
+test "ancestors and paths" {
+  forest = Forest(parents)
+  expect forest.common_ancestor(3, 4) == 1
+  expect forest.common_ancestor(3, 7) is none  // They're unrelated.
+  expect forest.ancestor(6, 2) == 2
+  expect forest.meeting_point(3, 4, 6) == 1
+  expect forest.overlap((3, 6), (4, 2)) == :along(1, 2)
+}
+
+test "a skeleton, with a total on each edge" {
+  measured = Forest(parents).summarize(node => meters_to_parent[node], add)
+  skeleton = measured.skeleton([3, 4, 6])
+  expect skeleton.nodes() == [0, 1, 3, 4, 6]
+  expect skeleton.member(6).edge is some(edge)
+    and edge.parent == 0 and edge.length == 3 and edge.summary == 130
+}
+```
+
+[demo/main.stet](demo/main.stet) is a whole program to start from. It numbers the names in a taxonomy, and prints a skeleton as an outline. Build it with `stet build demo/main.stet -o tmp/demo`, and run `tmp/demo`.
+
+## The calls
+`Forest(parents)` builds the index, and fails with `InvalidForest` for a cycle or a parent that doesn't exist. A root's parent is `none`, and not itself. Every question fails with `UnknownNode` for a number that isn't a node. **Nodes in separate trees are unrelated,** and a question about them returns none, false or `:unrelated`.
+
+| On a `Forest` | Returns |
+|-|-|
+| `size()`, `parent(node)`, `depth(node)`, `root(node)` | What they say. A root's depth is 0. |
+| `ancestor(node, height)` | The node that many edges above it, if there is one. |
+| `ancestor_at_depth(node, depth)` | The same, counting down from the root. |
+| `common_ancestor(a, b)`, `common_ancestor_of_all(nodes)` | The deepest ancestor that they share. A node counts as its own ancestor. |
+| `is_ancestor(a, b)`, `are_related(a, b)` | Whether a is at or above b, or in the same tree. |
+| `distance(a, b)` | The number of edges between them. |
+| `path(from, to)` | The nodes on the way, including both ends. |
+| `node_on_path(from, to, steps)`, `path_has(from, to, node)` | One of those nodes, or whether a node is one, without listing them. |
+| `meeting_point(a, b, c)` | The one node that's on all three paths between them. |
+| `overlap((a, b), (c, d))` | What two paths share: `:along(from, to)` in the first path's direction, `:apart` or `:unrelated`. |
+| `skeleton(chosen)` | Their skeleton, whose edges have just a length. |
+| `skeleton_with(chosen, (top, bottom) => …)` | The same, with a summary that you make from each edge's two ends. |
+| `summarize(value_of, combine)` | A `SummarizedForest`. |
+
+**Summaries.** `value_of(node)` gives the value of the edge above a node. `combine(upper, lower)` is a named function that joins the summaries of two adjoining stretches. It has to be associative, but needn't be commutative. Two summaries are kept for each node, so use something that stays small, such as a sum, a minimum or a record of several. Summarize once, and then make as many skeletons as you like.
+
+| On a `SummarizedForest` | Returns |
+|-|-|
+| `skeleton(chosen)` | Their skeleton, with a `summary` on each edge. |
+| `stretch(top, bottom)` | The summary from a node down to its descendant, or none if they're the same node. For any other pair it fails with `NotAnAncestor`. |
+| `forest` | The forest, for all other questions. |
+
+**Skeletons.** A skeleton's `members` are listed depth first, so parents come before their children. Each has its `node`, whether it `is_chosen`, its `level` in the skeleton, and an `edge` unless it's at the top of a tree. An edge has the `parent` node that it leads to, a `length` in the forest's edges and a `summary`.
+
+| On a `Skeleton` | Returns |
+|-|-|
+| `nodes()` | The members' nodes. |
+| `index_of(node)` | Where a node is in `members`, or none if it wasn't kept. |
+| `member(node)` | That member. This and the next three fail with `UnknownNode` for a node that wasn't kept. |
+| `common_ancestor(a, b)`, `is_ancestor(a, b)`, `distance(a, b)` | The forest's answers, found by walking the skeleton's edges. |
+
+## Speed
+Indexing and summarizing take linear time, and the index keeps 20 bytes a node. A question about a few nodes takes O(log n) time, apart from listing a path, and a skeleton of k nodes takes O(k log n). Nothing recurses, so a tree can have any depth. Node numbers are stored in 32 bits, so more than 4,294,967,295 nodes are refused.
+
+These times are from [bench/main.stet](bench/main.stet), for a million nodes in seven shapes, from a star to a single line.
+
+| Job | Time |
+|-|-|
+| Building the index | 20 to 100 ms |
+| Summarizing with a sum | 10 to 20 ms |
+| A common ancestor | 15 to 120 ns |
+| An ancestor at a height | 10 to 70 ns |
+| A skeleton of 50 nodes, with summaries | 10 to 40 µs |
+
+## What's proved, and what's tested
+**Proved** for every forest, in terms of following the given parent links one at a time. The proofs cover the calls that return, so they don't rule out a panic.
+- The index keeps exactly the links that it was given, so it never accepts a cycle or a parent that doesn't exist.
+- `common_ancestor` is above both nodes, and no deeper node is. It's none exactly when they share no ancestor.
+- `parent`, `depth`, `root`, `ancestor`, `ancestor_at_depth`, `is_ancestor`, `are_related` and `distance` on a `Forest` give the answers that the links do.
+- A skeleton holds exactly the chosen nodes and their pairwise deepest common ancestors, once each, and marks just the chosen ones. Unless the list of chosen nodes is empty, the skeleton is under twice as long.
+- A member's edge leads to the nearest member above it in the forest, and its length is the distance between them. A member has no edge only if none is above it.
+- A question to a `Forest` fails exactly when one of its nodes doesn't exist, unless your own closure fails.
+
+The skeleton's proofs are checked for plain skeletons and for those with Int summaries.
+
+**Checked each time an index is built:** that the order it chose for the nodes is depth first, and has each node once. The proofs rely on this check, which would panic.
+
+**Only tested:**
+- That every valid forest is accepted without a panic, and that a refusal names the right fault.
+- The answers of `common_ancestor_of_all`, `path`, `node_on_path`, `path_has`, `meeting_point` and `overlap`.
+- That a summary covers each edge of its stretch once, in order.
+- A skeleton's order, its levels and its own methods, and that it's under twice the size of the choice when repeats aren't counted.
+
+The tests compare the package with a [plain model](tests/model.stet), on random forests of each shape and, apart from summaries and groups, on every forest of up to four nodes. [A script](test/million_nodes.stet) checks common ancestors, paths, skeletons and summaries on a million nodes.
