@@ -123,7 +123,8 @@ pub fn Chains.common_ancestor(self, a: Int, b: Int) -> Int? {
 // each. It's enough to look at neighbors, since any pair's common ancestor is also that of two
 // neighbors between them.
 pub fn Chains.with_forks(self, chosen: [Int]) -> List<Int> {
-  proved require chosen.is_sorted()
+  // Its caller is generic, so a `proved require` would be proved again in each user's project.
+  require chosen.is_sorted()
 
   claim is_increasing(result) and result.size <= max(2 * chosen.size - 1, 0)
   claim every at in result { @is_fork_of(at, chosen) }
