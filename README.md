@@ -95,9 +95,9 @@ These times are from [bench/main.stet](bench/main.stet), for a million nodes in 
 - `parent`, `depth`, `root`, `ancestor`, `ancestor_at_depth`, `is_ancestor`, `are_related` and `distance` on a `Forest` give the answers that the links do.
 - A skeleton holds exactly the chosen nodes and their pairwise deepest common ancestors, once each, and marks just the chosen ones. Unless the list of chosen nodes is empty, the skeleton is under twice as long.
 - A member's edge leads to the nearest member above it in the forest, and its length is the distance between them. A member has no edge only if none is above it.
-- A question to a `Forest` fails exactly when one of its nodes doesn't exist, unless your own closure fails.
+- A question to a `Forest` fails if one of its nodes doesn't exist. Apart from `skeleton_with`, which passes on your closure's failure, it fails for no other reason.
 
-The skeleton's proofs are checked for plain skeletons and for those with Int summaries.
+The skeleton's code is generic. Its proofs are checked for `Forest.skeleton` and for a `SummarizedForest` of Ints, and not for other summary types or closures.
 
 **Checked each time an index is built:** that the order it chose for the nodes is depth first, and has each node once. The proofs rely on this check, which would panic.
 

@@ -42,6 +42,10 @@ pub fn Forest.skeleton_with<Summary: Owned, E>(
   chosen: [Int],
   summary_of: fn(Int, Int) -> Summary fails E,
 ) -> Skeleton<Summary> fails UnknownNode | E {
+  claim if succeeds {
+    every node in chosen { @has(node) }
+  }
+
   claim if succeeds { @is_skeleton_of(result.members, chosen) }
 
   picked = chosen.map(node => @position(node)).sorted()
