@@ -52,10 +52,13 @@ fn check_skeleton(forest: Forest, parents: [Int?], chosen: [Int]) {
   }
 }
 
-fn check_choosing_everything(forest: Forest, parents: [Int?]) {
-  members = forest.skeleton(List.filled_by(size, node => node)).members
+fn check_choosing_everything(forest: Forest, parents: [Int?], a: Int, b: Int) {
+  skeleton = forest.skeleton(List.filled_by(size, node => node))
+  members = skeleton.members
   confirm(members.size == size, "whole skeleton's size")
   confirm(members.all(member => member.edge?.parent == parents[member.node]), "whole skeleton")
+  confirm(members.all(member => member.level == forest.depth(member.node)), "levels")
+  confirm(skeleton.distance(a, b) == model.distance(parents, a, b), "skeleton's distance")
 }
 
 fn main() {
@@ -67,6 +70,6 @@ fn main() {
     chosen = samples.pick(edit rng, parents, 24)
     check_pair(forest, parents, chosen[0], chosen[1])
     check_skeleton(forest, parents, chosen)
-    check_choosing_everything(forest, parents)
+    check_choosing_everything(forest, parents, chosen[0], chosen[1])
   }
 }

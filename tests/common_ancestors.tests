@@ -63,3 +63,27 @@ test "pairs and groups in larger forests match the model" (shape: Shape, size: u
     expect forest.common_ancestor_of_all(group) == model.common_ancestor(parents, group)
   }
 }
+
+test "every node of a large group counts, wherever it's listed" {
+  forest = Forest(two_trees)
+  for at in 0..300 {
+    var group = List.filled_by(300, i => 7 + i % 2)
+    group[at] = 6
+    expect forest.common_ancestor_of_all(group) == 0
+    group[at] = 10
+    expect forest.common_ancestor_of_all(group) is none
+    group[at] = 11
+    expect forest.common_ancestor_of_all(group) fails UnknownNode { node: 11 }
+  }
+}
+
+// Dozens of nodes from all over a tree would nearly always give its root.
+test "groups of dozens from one subtree match the model" (shape: Shape, size: u8, seed: Int) {
+  parents = samples.forest(shape, Int(size) + 1, seed)
+  var rng = random.new(seed)
+  lineage = model.lineage(parents, rng.below(parents.size))
+  top = lineage[rng.below(lineage.size)]
+  subtree = [top] + model.outline(parents, top)
+  group = List.filled_by(48, _ => subtree[rng.below(subtree.size)])
+  expect Forest(parents).common_ancestor_of_all(group) == model.common_ancestor(parents, group)
+}

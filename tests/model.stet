@@ -58,3 +58,22 @@ pub fn skeleton_nodes(parents: [Int?], chosen: [Int]) -> Set<Int> {
 
   nodes
 }
+
+// The nodes below a parent, or with none the whole forest, in the order that a skeleton lists them.
+pub fn outline(parents: [Int?], parent: Int?) -> List<Int> {
+  var branches = List<List<Int>>()
+  for node, link in parents {
+    // allow(may-not-terminate): it only goes down, and the tests give it small forests.
+    if link == parent { branches.push([node] + outline(parents, node)) }
+  }
+
+  if parent is not none {
+    most = branches.map(branch => branch.size).max()
+    if branches.find_where(branch => branch.size == most) is some(index) {
+      largest = branches.remove(index)
+      branches.insert(0, largest)
+    }
+  }
+
+  branches.flat_map(branch => branch)
+}

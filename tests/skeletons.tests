@@ -1,4 +1,4 @@
-import ancestors { Forest, UnknownNode }
+import ancestors { Forest, Skeleton, UnknownNode }
 import random
 import ./model
 import ./samples { Shape, two_trees }
@@ -42,8 +42,7 @@ test "a skeleton refuses questions about a node that it left out" {
   expect skeleton.is_ancestor(a, b) fails UnknownNode { node: 3 }
 }
 
-fn check_skeleton(forest: Forest, parents: [Int?], chosen: [Int]) {
-  skeleton = forest.skeleton(chosen)
+fn check_members(skeleton: Skeleton<()>, parents: [Int?], chosen: [Int]) {
   expected = model.skeleton_nodes(parents, chosen)
   expect skeleton.nodes().sorted() == expected.keys().sorted()
   expect chosen.is_empty() or skeleton.members.size < 2 * Set.of(chosen).size
@@ -61,13 +60,20 @@ fn check_skeleton(forest: Forest, parents: [Int?], chosen: [Int]) {
       // The order is depth first.
       expect model.lineage(parents, skeleton.members[index - 1].node).has(edge.parent)
     }
+  }
+}
 
-    for other in expected {
-      pair = [member.node, other]
-      expect skeleton.is_ancestor(other, member.node) == lineage.has(other)
-      expect skeleton.distance(member.node, other) == model.distance(parents, member.node, other)
-      expect skeleton.common_ancestor(member.node, other) == model.common_ancestor(parents, pair)
-    }
+fn check_pair(skeleton: Skeleton<()>, parents: [Int?], a: Int, b: Int) {
+  expect skeleton.is_ancestor(a, b) == model.lineage(parents, b).has(a)
+  expect skeleton.distance(a, b) == model.distance(parents, a, b)
+  expect skeleton.common_ancestor(a, b) == model.common_ancestor(parents, [a, b])
+}
+
+fn check_skeleton(forest: Forest, parents: [Int?], chosen: [Int]) {
+  skeleton = forest.skeleton(chosen)
+  check_members(skeleton, parents, chosen)
+  for a in skeleton.nodes() {
+    for b in skeleton.nodes() { check_pair(skeleton, parents, a, b) }
   }
 }
 
@@ -87,4 +93,33 @@ test "skeletons of larger forests match the model" (shape: Shape, size: u8, seed
   var rng = random.new(seed)
   count = rng.below(16)
   check_skeleton(Forest(parents), parents, samples.pick(edit rng, parents, count))
+}
+
+test "skeletons of dozens of nodes match the model" {
+  parents = samples.forest(each(Shape.all), 200, 1)
+  var rng = random.new(2)
+  chosen = samples.pick(edit rng, parents, each(24, 60, 120))
+  skeleton = Forest(parents).skeleton(chosen)
+  check_members(skeleton, parents, chosen)
+
+  nodes = skeleton.nodes()
+  for node in nodes {
+    check_pair(skeleton, parents, node, nodes[rng.below(nodes.size)])
+  }
+}
+
+test "a skeleton may be hundreds of levels deep" {
+  // Two lines hang from node 0, one of odd nodes and one of even. Half of each is chosen.
+  parents = List<Int?>.filled_by(1201, node => if node == 0 { none } else { max(node - 2, 0) })
+  chosen = List.filled_by(1200, node => node + 1).filter(node => (node + 1) / 2 % 2 == 0)
+  skeleton = Forest(parents).skeleton(chosen)
+  expect skeleton.member(1199).level == 300 and skeleton.member(1200).level == 300
+  for node in skeleton.nodes() { check_pair(skeleton, parents, node, 1100) }
+}
+
+test "members go depth first, with the largest branch first" (shape: Shape, size: u8, seed: Int) {
+  parents = samples.forest(shape, Int(size) + 1, seed)
+  var rng = random.new(seed)
+  nodes = Forest(parents).skeleton(samples.pick(edit rng, parents, 48)).nodes()
+  expect nodes == model.outline(parents, none).filter(node => nodes.has(node))
 }

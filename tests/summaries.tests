@@ -79,12 +79,8 @@ test "a summary can be made from an edge's two ends" {
   expect skeleton.members.filter_map(member => member.edge?.summary) == ["1 to 6", "1 to 4"]
 }
 
-test "each edge of a skeleton summarizes just its own stretch" (shape: Shape, size: u8, seed: Int) {
-  parents = samples.forest(shape, Int(size) + 1, seed)
-  var rng = random.new(seed)
-  chosen = samples.pick(edit rng, parents, 8)
+fn check_summaries(parents: [Int?], chosen: [Int]) {
   skeleton = Forest(parents).summarize(alone, joined).skeleton(chosen)
-
   kept = model.skeleton_nodes(parents, chosen)
   expect Set.of(skeleton.nodes()) == kept
   for member in skeleton.members {
@@ -92,6 +88,18 @@ test "each edge of a skeleton summarizes just its own stretch" (shape: Shape, si
     length = lineage.find_where(node => node != member.node and kept.has(node))
     expect member.edge?.summary == length.map(edges => lineage[..edges].reversed())
   }
+}
+
+test "each edge of a skeleton summarizes just its own stretch" (shape: Shape, size: u8, seed: Int) {
+  parents = samples.forest(shape, Int(size) + 1, seed)
+  var rng = random.new(seed)
+  check_summaries(parents, samples.pick(edit rng, parents, 8))
+}
+
+test "a skeleton of dozens of nodes has the right summaries" {
+  parents = samples.forest(each(Shape.all), 300, 1)
+  var rng = random.new(2)
+  check_summaries(parents, samples.pick(edit rng, parents, 60))
 }
 
 // This isn't associative, on purpose. It measures how deeply the calls of `combine` are nested,
