@@ -3,7 +3,8 @@
 
 pub module
 
-part src/meaning, src/paths, src/skeleton, src/skeleton_lemmas, src/summaries
+part src/meaning, src/paths, src/skeleton, src/summaries
+part src/forest_lemmas, src/skeleton_lemmas
 
 import ./src/chains { Chains }
 import ./src/order
@@ -131,10 +132,20 @@ pub fn Forest.common_ancestor(self, a: Int, b: Int) -> Int? fails UnknownNode {
 // unrelated, or if the list is empty.
 pub fn Forest.common_ancestor_of_all(self, nodes: [Int]) -> Int? fails UnknownNode {
   claim succeeds == every node in nodes { @has(node) }
+  claim if succeeds and result is some(fork) { @has(fork) }
+
+  // No shared ancestor is missed, and none is deeper than the answer.
+  claim if succeeds {
+    every top in 0..@size() {
+      @is_above_all(top, nodes) == (result is some(fork) and @is_above(top, fork))
+    }
+  }
 
   // A subtree is one run of positions, so if it holds the first and the last, it holds them all.
   positions = nodes.map(node => @position(node))
-  @node_at(try @chains.common_ancestor(try positions.min(), try positions.max()))
+  (first, last) = (try positions.min(), try positions.max())
+  proof outermost_are_enough(self, nodes, @nodes[first], @nodes[last])
+  @node_at(try @chains.common_ancestor(first, last))
 }
 
 // Whether `ancestor` is at or above `node`. A node counts as its own ancestor.

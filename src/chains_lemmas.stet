@@ -61,7 +61,7 @@ proof fn above_is_transitive(chains: Chains, top: Int, middle: Int, bottom: Int)
 }
 
 // Whatever comes between a node and one of its descendants is its descendant too.
-proof fn between_is_below(chains: Chains, top: Int, at: Int, bottom: Int) {
+pub proof fn between_is_below(chains: Chains, top: Int, at: Int, bottom: Int) {
   decreases (max(bottom, 0), max(at, 0))
   claim if chains.is_above(top, bottom) and top <= at <= bottom { chains.is_above(top, at) }
 

@@ -40,6 +40,10 @@ pub spec fn Forest.is_above(self, top: Int, node: Int) -> Bool {
   top == node or (@link(node) is some(parent) and @is_above(top, parent))
 }
 
+pub spec fn Forest.is_above_all(self, top: Int, nodes: [Int]) -> Bool {
+  nodes.size > 0 and every node in nodes { @is_above(top, node) }
+}
+
 // The first node on the way up from a that's also above b.
 pub spec fn Forest.fork_of(self, a: Int, b: Int) -> Int? {
   decreases @rank(a)
