@@ -60,7 +60,7 @@ pub spec fn Forest.is_skeleton_of<Summary: Owned>(
   members: [Member<Summary>],
   chosen: [Int],
 ) -> Bool {
-  members.size <= max(2 * chosen.size - 1, 0)
+  members.size <= max(2 * count_distinct(chosen) - 1, 0)
     and members.all_distinct(member => member.node)
     and @has_all_forks(members, chosen)
     and every member in members {
@@ -69,6 +69,8 @@ pub spec fn Forest.is_skeleton_of<Summary: Owned>(
         and @has_true_edge(member, members)
     }
 }
+
+spec fn count_distinct(nodes: [Int]) -> Int { SpecSet.of(nodes).size() }
 
 // In these two, a chosen node counts as its own fork with itself.
 spec fn Forest.is_fork_of(self, node: Int, chosen: [Int]) -> Bool {

@@ -48,7 +48,7 @@ pub fn Forest.skeleton_with<Summary: Owned, E>(
 
   claim if succeeds { @is_skeleton_of(result.members, chosen) }
 
-  picked = chosen.map(node => @position(node)).sorted()
+  picked = @positions_of(chosen)
   kept = @chains.with_forks(picked)
 
   var skeleton = Skeleton<Summary> { members: [], indexes: Map() }
@@ -72,6 +72,19 @@ pub fn Forest.skeleton_with<Summary: Owned, E>(
 
   proof members_form_skeleton(self, skeleton.members, chosen, picked, kept)
   skeleton
+}
+
+// The positions of some nodes, in order and once each.
+fn Forest.positions_of(self, nodes: [Int]) -> List<Int> fails UnknownNode {
+  claim succeeds == every node in nodes { @has(node) }
+  claim if succeeds { result.is_sorted() and @are_positions_of(result, nodes) }
+  claim if succeeds { result.size <= count_distinct(nodes) }
+
+  var positions = nodes.map(node => @position(node))
+  positions.sort()
+  positions.dedup()
+  proof pigeonhole(positions, at => Int(@nodes.get(at) else 0), SpecSet.of(nodes).keys())
+  positions
 }
 
 fn Skeleton.add(edit self, node: Int, is_chosen: Bool, take edge: Edge<Summary>?) {

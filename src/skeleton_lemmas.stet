@@ -2,6 +2,12 @@
 
 part of ancestors
 
+spec fn Forest.are_positions_of(self, picked: [Int], chosen: [Int]) -> Bool {
+  (every node in chosen { @has(node) and picked.has(@positions[node]) }) and every at in picked {
+    any node in chosen { @same_place(node, at) }
+  }
+}
+
 // What `skeleton_with` makes of the position `kept[i]`.
 spec fn Forest.is_member_for<Summary: Owned>(
   self,
@@ -26,12 +32,8 @@ proof fn members_form_skeleton<Summary: Owned>(
   picked: [Int],
   kept: [Int],
 ) {
-  require every node in chosen { forest.has(node) and picked.has(forest.positions[node]) }
-  require every at in picked {
-    any node in chosen { forest.same_place(node, at) }
-  }
-
-  require chains.is_increasing(kept), kept.size <= max(2 * chosen.size - 1, 0)
+  require forest.are_positions_of(picked, chosen)
+  require chains.is_increasing(kept), kept.size <= max(2 * count_distinct(chosen) - 1, 0)
   require every at in kept { forest.chains.is_fork_of(at, picked) }
   require every at in picked { kept.has(at) }
   require every a in kept {
