@@ -4,7 +4,7 @@
 pub module
 
 part src/meaning, src/paths, src/skeleton, src/summaries
-part src/forest_lemmas, src/skeleton_lemmas
+part src/forest_lemmas, src/paths_lemmas, src/skeleton_lemmas
 
 import ./src/chains { Chains }
 import ./src/order
@@ -122,7 +122,7 @@ pub fn Forest.common_ancestor(self, a: Int, b: Int) -> Int? fails UnknownNode {
       (@is_above(top, a) and @is_above(top, b)) == (result is some(fork) and @is_above(top, fork))
     }
   } by {
-    chains.fork_is_deepest(@chains, @positions[a], @positions[b], @positions[top])
+    fork_is_deepest(self, a, b, top)
   }
 
   @node_at(try @chains.common_ancestor(@position(a), @position(b)))
@@ -159,7 +159,7 @@ pub fn Forest.is_ancestor(self, ancestor: Int, node: Int) -> Bool fails UnknownN
 // Whether two nodes are in the same tree.
 pub fn Forest.are_related(self, a: Int, b: Int) -> Bool fails UnknownNode {
   claim succeeds == (@has(a) and @has(b))
-  claim if succeeds { result == (@fork_of(a, b) is not none) }
+  claim if succeeds { result == @is_related(a, b) }
 
   @common_ancestor(a, b) is not none
 }

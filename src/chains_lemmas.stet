@@ -51,7 +51,7 @@ proof fn skip_chain(chains: Chains, at: Int, limit: Int) {
   if slot.top < at { skip_chain(chains, at - 1, limit) }
 }
 
-proof fn above_is_transitive(chains: Chains, top: Int, middle: Int, bottom: Int) {
+pub proof fn above_is_transitive(chains: Chains, top: Int, middle: Int, bottom: Int) {
   decreases bottom
   claim if chains.is_above(top, middle) and chains.is_above(middle, bottom) {
     chains.is_above(top, bottom)
@@ -93,7 +93,7 @@ pub proof fn fork_is_deepest(chains: Chains, at: Int, other: Int, top: Int) {
   if chains.parent(at) is some(parent) { fork_is_deepest(chains, parent, other, top) }
 }
 
-proof fn fork_is_symmetric(chains: Chains, a: Int, b: Int) {
+pub proof fn fork_is_symmetric(chains: Chains, a: Int, b: Int) {
   claim chains.fork_of(a, b) == chains.fork_of(b, a)
 }
 

@@ -2,6 +2,63 @@
 
 part of ancestors
 
+proof fn above_is_transitive(forest: Forest, top: Int, middle: Int, bottom: Int) {
+  decreases forest.rank(bottom)
+  claim if forest.is_above(top, middle) and forest.is_above(middle, bottom) {
+    forest.is_above(top, bottom)
+  }
+
+  if forest.link(bottom) is some(parent) { above_is_transitive(forest, top, middle, parent) }
+}
+
+proof fn ancestors_are_in_line(forest: Forest, a: Int, b: Int, bottom: Int) {
+  decreases forest.rank(bottom)
+  claim if forest.is_above(a, bottom) and forest.is_above(b, bottom) {
+    forest.is_above(a, b) or forest.is_above(b, a)
+  }
+
+  if forest.link(bottom) is some(parent) { ancestors_are_in_line(forest, a, b, parent) }
+}
+
+proof fn fork_is_deepest(forest: Forest, a: Int, b: Int, top: Int) {
+  require forest.has(a), forest.has(b)
+
+  claim (forest.is_above(top, a) and forest.is_above(top, b))
+    == (forest.fork_of(a, b) is some(fork) and forest.is_above(top, fork))
+
+  chains.fork_is_deepest(forest.chains, forest.rank(a), forest.rank(b), forest.rank(top))
+}
+
+proof fn fork_is_symmetric(forest: Forest, a: Int, b: Int) {
+  require forest.has(a), forest.has(b)
+
+  claim forest.fork_of(a, b) == forest.fork_of(b, a)
+
+  chains.fork_is_symmetric(forest.chains, forest.rank(a), forest.rank(b))
+}
+
+proof fn related_is_transitive(forest: Forest, a: Int, b: Int, c: Int) {
+  require forest.has(a), forest.has(b), forest.has(c)
+
+  claim if forest.is_related(a, b) { forest.is_related(a, c) == forest.is_related(b, c) }
+
+  if forest.fork_of(a, b) is some(ab) {
+    fork_is_deepest(forest, a, c, ab)
+    fork_is_deepest(forest, b, c, ab)
+    if forest.fork_of(a, c) is some(ac) {
+      ancestors_are_in_line(forest, ab, ac, a)
+      fork_is_deepest(forest, a, b, ac)
+      fork_is_deepest(forest, b, c, ac)
+    }
+
+    if forest.fork_of(b, c) is some(bc) {
+      ancestors_are_in_line(forest, ab, bc, b)
+      fork_is_deepest(forest, a, b, bc)
+      fork_is_deepest(forest, a, c, bc)
+    }
+  }
+}
+
 proof fn outermost_are_enough(forest: Forest, nodes: [Int], first: Int, last: Int) {
   require nodes.has(first), nodes.has(last), forest.has(first), forest.has(last)
   require every node in nodes {
@@ -12,7 +69,7 @@ proof fn outermost_are_enough(forest: Forest, nodes: [Int], first: Int, last: In
     forest.is_above_all(top, nodes)
       == (forest.fork_of(first, last) is some(fork) and forest.is_above(top, fork))
   } by {
-    chains.fork_is_deepest(forest.chains, forest.rank(first), forest.rank(last), forest.rank(top))
+    fork_is_deepest(forest, first, last, top)
     if forest.is_above(top, first) and forest.is_above(top, last) {
       prove every node in nodes { forest.is_above(top, node) } by {
         chains.between_is_below(

@@ -54,6 +54,18 @@ pub spec fn Forest.fork_of(self, a: Int, b: Int) -> Int? {
   if @is_above(a, b) { a } else { @fork_of(try @link(a), b) }
 }
 
+pub spec fn Forest.is_related(self, a: Int, b: Int) -> Bool { @fork_of(a, b) is not none }
+
+// A path goes up from one end to their fork, and then down to the other.
+pub spec fn Forest.is_on_path(self, from: Int, to: Int, node: Int) -> Bool {
+  top = @fork_of(from, to) else return false
+  @is_above(top, node) and (@is_above(node, from) or @is_above(node, to))
+}
+
+pub spec fn Forest.is_meeting_point(self, a: Int, b: Int, c: Int, node: Int) -> Bool {
+  @is_on_path(a, b, node) and @is_on_path(b, c, node) and @is_on_path(a, c, node)
+}
+
 // Whether some members are the skeleton of a choice. It says nothing of the edges' summaries.
 pub spec fn Forest.is_skeleton_of<Summary: Owned>(
   self,

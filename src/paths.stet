@@ -45,7 +45,9 @@ pub fn Forest.node_on_path(self, from: Int, to: Int, steps: Int) -> Int? fails U
 // Whether there's a path between `from` and `to`, and `node` is on it.
 pub fn Forest.path_has(self, from: Int, to: Int, node: Int) -> Bool fails UnknownNode {
   claim succeeds == (@has(from) and @has(to) and @has(node))
+  claim if succeeds { result == @is_on_path(from, to, node) }
 
+  proof node_on_path_meets_its_ends(self, from, to, node)
   @meeting_point(from, to, node) == node
 }
 
@@ -54,6 +56,17 @@ pub fn Forest.path_has(self, from: Int, to: Int, node: Int) -> Bool fails Unknow
 // all three are in the same tree.
 pub fn Forest.meeting_point(self, a: Int, b: Int, c: Int) -> Int? fails UnknownNode {
   claim succeeds == (@has(a) and @has(b) and @has(c))
+  claim if succeeds {
+    (result is not none) == (@is_related(a, b) and @is_related(a, c))
+  } by {
+    related_is_transitive(self, a, b, c)
+  }
+
+  claim if succeeds {
+    every node: Int { (result == node) == @is_meeting_point(a, b, c, node) }
+  } by {
+    paths_meet_at_lowest_fork(self, a, b, c, node)
+  }
 
   (x, y, z) = (@position(a), @position(b), @position(c))
   xy = try @chains.common_ancestor(x, y)
@@ -67,6 +80,25 @@ pub fn Forest.meeting_point(self, a: Int, b: Int, c: Int) -> Int? fails UnknownN
 // Finds what two paths share. Each is given as its two ends.
 pub fn Forest.overlap(self, first: (Int, Int), second: (Int, Int)) -> Overlap fails UnknownNode {
   claim succeeds == (@has(first.0) and @has(first.1) and @has(second.0) and @has(second.1))
+  claim if succeeds {
+    (result is not :unrelated)
+      == (@is_related(first.0, first.1)
+        and @is_related(first.0, second.0)
+        and @is_related(first.0, second.1))
+  }
+
+  // The answer has just the nodes that are on both paths.
+  claim if succeeds and result is not :unrelated {
+    every node: Int {
+      (@is_on_path(first.0, first.1, node) and @is_on_path(second.0, second.1, node))
+        == (result is :along(from, to) and @is_on_path(from, to, node))
+    }
+  }
+
+  // The first path reaches both of its ends, and in that order.
+  claim if succeeds and result is :along(from, to) {
+    @is_on_path(first.0, first.1, to) and @is_on_path(first.0, to, from)
+  }
 
   (a, b) = first
   (c, d) = second
@@ -75,6 +107,16 @@ pub fn Forest.overlap(self, first: (Int, Int), second: (Int, Int)) -> Overlap fa
   (some(near_c), some(near_d)) =
     (@meeting_point(a, b, c), @meeting_point(a, b, d)) else return :unrelated
 
+  prove @is_meeting_point(a, b, c, near_c) and @is_meeting_point(a, b, d, near_d)
+  prove every node: Int {
+    (@is_on_path(a, b, node) and @is_on_path(c, d, node))
+      == (@is_on_path(c, d, near_c) and @is_on_path(near_c, near_d, node))
+  } by {
+    shared_part(self, a, b, c, d, near_c, near_d, node)
+  }
+
+  proof fork_is_symmetric(self, near_c, near_d)
+  proof one_is_reached_first(self, a, b, near_c, near_d)
   if not @path_has(c, d, near_c) { return :apart }
   if @path_has(a, near_d, near_c) { :along(near_c, near_d) } else { :along(near_d, near_c) }
 }
