@@ -167,9 +167,7 @@ pub fn Forest.are_related(self, a: Int, b: Int) -> Bool fails UnknownNode {
 // The number of edges between two nodes, or none if they're unrelated.
 pub fn Forest.distance(self, a: Int, b: Int) -> Int? fails UnknownNode {
   claim succeeds == (@has(a) and @has(b))
-  claim if succeeds {
-    result == @fork_of(a, b).map(top => @depth_of(a) + @depth_of(b) - 2 * @depth_of(top))
-  }
+  claim if succeeds { result == @distance_of(a, b) }
 
   top = try @chains.common_ancestor(@position(a), @position(b))
   @depth(a) + @depth(b) - 2 * @chains.depth(top)

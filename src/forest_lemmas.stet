@@ -20,6 +20,36 @@ proof fn ancestors_are_in_line(forest: Forest, a: Int, b: Int, bottom: Int) {
   if forest.link(bottom) is some(parent) { ancestors_are_in_line(forest, a, b, parent) }
 }
 
+proof fn follow_finds_ancestors(forest: Forest, node: Int, steps: Int, top: Int) {
+  decreases forest.rank(node)
+  claim (forest.follow(node, steps) == top)
+    == (forest.is_above(top, node) and steps == forest.depth_of(node) - forest.depth_of(top))
+
+  if forest.link(node) is some(parent) { follow_finds_ancestors(forest, parent, steps - 1, top) }
+}
+
+proof fn follow_ends_at_root(forest: Forest, node: Int, steps: Int) {
+  decreases forest.rank(node)
+  claim (forest.follow(node, steps) is not none) == (0 <= steps <= forest.depth_of(node))
+
+  if forest.link(node) is some(parent) { follow_ends_at_root(forest, parent, steps - 1) }
+}
+
+proof fn follow_one_more(forest: Forest, node: Int, steps: Int) {
+  decreases forest.rank(node)
+  claim if forest.follow(node, steps) is some(end) {
+    forest.follow(node, steps + 1) == forest.link(end)
+  }
+
+  if forest.link(node) is some(parent) { follow_one_more(forest, parent, steps - 1) }
+}
+
+proof fn ancestor_is_shallower(forest: Forest, top: Int, node: Int) {
+  claim if forest.is_strictly_above(top, node) { forest.depth_of(top) < forest.depth_of(node) }
+
+  follow_finds_ancestors(forest, node, forest.depth_of(node) - forest.depth_of(top), top)
+}
+
 proof fn fork_is_deepest(forest: Forest, a: Int, b: Int, top: Int) {
   require forest.has(a), forest.has(b)
 

@@ -56,11 +56,30 @@ pub spec fn Forest.fork_of(self, a: Int, b: Int) -> Int? {
 
 pub spec fn Forest.is_related(self, a: Int, b: Int) -> Bool { @fork_of(a, b) is not none }
 
+pub spec fn Forest.distance_of(self, a: Int, b: Int) -> Int? {
+  @depth_of(a) + @depth_of(b) - 2 * @depth_of(try @fork_of(a, b))
+}
+
 // A path goes up from one end to their fork, and then down to the other.
 pub spec fn Forest.is_on_path(self, from: Int, to: Int, node: Int) -> Bool {
   top = @fork_of(from, to) else return false
   @is_above(top, node) and (@is_above(node, from) or @is_above(node, to))
 }
+
+// Whether a path reaches a node after exactly that many steps.
+pub spec fn Forest.is_reached_after(self, from: Int, to: Int, steps: Int, node: Int) -> Bool {
+  @is_on_path(from, to, node) and @distance_of(from, node) == steps
+}
+
+// The same idea without forks: a walk along the links that visits no node twice.
+pub spec fn Forest.is_simple_walk(self, from: Int, to: Int, nodes: [Int]) -> Bool {
+  nodes.first() == from
+    and nodes.last() == to
+    and nodes.all_distinct(node => node)
+    and every i in 1..nodes.size { @are_adjacent(nodes[i - 1], nodes[i]) }
+}
+
+spec fn Forest.are_adjacent(self, a: Int, b: Int) -> Bool { @link(a) == b or @link(b) == a }
 
 pub spec fn Forest.is_meeting_point(self, a: Int, b: Int, c: Int, node: Int) -> Bool {
   @is_on_path(a, b, node) and @is_on_path(b, c, node) and @is_on_path(a, c, node)

@@ -15,15 +15,34 @@ pub type Overlap =
 // The nodes on the way from one node to another, or none if the two are unrelated.
 pub fn Forest.path(self, from: Int, to: Int) -> List<Int>? fails UnknownNode {
   claim succeeds == (@has(from) and @has(to))
+  claim if succeeds { (result is not none) == @is_related(from, to) }
+  claim if succeeds and result is some(nodes) {
+    @is_simple_walk(from, to, nodes)
+      and every steps, node in nodes { @is_reached_after(from, to, steps, node) }
+  }
 
   top = try @common_ancestor(from, to)
-  @climb(from, top) + [top] + @climb(to, top).reversed()
+  proof climbs_meet(self, from, to, top)
+  nodes = @climb(from, top) + [top] + @climb(to, top).reversed()
+  proof steps_form_path(self, from, to, nodes)
+  nodes
 }
 
 // The nodes from `bottom` up to its ancestor `top`, which is left out.
 fn Forest.climb(self, bottom: Int, top: Int) -> List<Int> fails UnknownNode {
+  claim succeeds == (@has(bottom) and @has(top))
+  claim if succeeds {
+    result.size == max(@depth_of(bottom) - @depth_of(top), 0)
+      and every steps, node in result { @follow(bottom, steps) == node }
+  }
+
   var nodes = List<Int>(), at = @position(bottom)
-  for _ in @depth(top)..@depth(bottom) {
+  for steps in 0..@depth(bottom) - @depth(top) {
+    invariant nodes.size == steps and @same_place(@follow(bottom, steps), at)
+    invariant every done, node in nodes { @follow(bottom, done) == node }
+
+    proof follow_one_more(self, bottom, steps)
+    proof follow_ends_at_root(self, bottom, steps + 1)
     nodes.push(@node_at(at))
     at = @chains.ancestor(at, 1) else panic("a node that's below another has a parent")
   }
@@ -35,6 +54,11 @@ fn Forest.climb(self, bottom: Int, top: Int) -> List<Int> fails UnknownNode {
 // ends are unrelated, or if `steps` is negative or goes past the end.
 pub fn Forest.node_on_path(self, from: Int, to: Int, steps: Int) -> Int? fails UnknownNode {
   claim succeeds == (@has(from) and @has(to))
+  claim if succeeds {
+    every node: Int { (result == node) == @is_reached_after(from, to, steps, node) }
+  } by {
+    steps_are_distances(self, from, to, steps, node)
+  }
 
   top = try @common_ancestor(from, to)
   rise = @depth(from) - @depth(top)

@@ -176,3 +176,73 @@ proof fn one_is_reached_first(forest: Forest, from: Int, to: Int, a: Int, b: Int
   ancestors_are_in_line(forest, a, b, from)
   ancestors_are_in_line(forest, a, b, to)
 }
+
+// What `node_on_path` works out.
+spec fn Forest.step_along(self, from: Int, to: Int, steps: Int) -> Int? {
+  top = try @fork_of(from, to)
+  rise = @depth_of(from) - @depth_of(top)
+  length = rise + @depth_of(to) - @depth_of(top)
+  if steps <= rise { @follow(from, steps) } else { @follow(to, length - steps) }
+}
+
+proof fn steps_are_distances(forest: Forest, from: Int, to: Int, steps: Int, node: Int) {
+  require forest.has(from), forest.has(to)
+
+  claim (forest.step_along(from, to, steps) == node)
+    == forest.is_reached_after(from, to, steps, node)
+
+  if forest.fork_of(from, to) is some(top) and forest.distance_of(from, to) is some(length) {
+    follow_finds_ancestors(forest, from, steps, node)
+    follow_finds_ancestors(forest, to, length - steps, node)
+    ancestors_are_in_line(forest, top, node, from)
+    ancestors_are_in_line(forest, top, node, to)
+    ancestor_is_shallower(forest, top, node)
+    ancestor_is_shallower(forest, node, top)
+    fork_is_deepest(forest, from, to, node)
+    if forest.is_on_path(from, to, node) { fork_with_node_on_path(forest, from, to, node) }
+  }
+}
+
+// The climbs from a path's two ends meet at their fork.
+proof fn climbs_meet(forest: Forest, from: Int, to: Int, top: Int) {
+  require forest.has(from), forest.has(to), forest.fork_of(from, to) == top
+
+  claim forest.follow(from, forest.depth_of(from) - forest.depth_of(top)) == top
+  claim forest.follow(to, forest.depth_of(to) - forest.depth_of(top)) == top
+  claim forest.depth_of(top) <= min(forest.depth_of(from), forest.depth_of(to))
+
+  follow_finds_ancestors(forest, from, forest.depth_of(from) - forest.depth_of(top), top)
+  follow_finds_ancestors(forest, to, forest.depth_of(to) - forest.depth_of(top), top)
+}
+
+proof fn steps_are_adjacent(forest: Forest, from: Int, to: Int, steps: Int) {
+  require forest.has(from), forest.has(to)
+
+  claim if forest.step_along(from, to, steps - 1) is some(a)
+      and forest.step_along(from, to, steps) is some(b) {
+    forest.are_adjacent(a, b)
+  }
+
+  if forest.fork_of(from, to) is some(top) and forest.distance_of(from, to) is some(length) {
+    climbs_meet(forest, from, to, top)
+    follow_one_more(forest, from, steps - 1)
+    follow_one_more(forest, to, length - steps)
+  }
+}
+
+proof fn steps_form_path(forest: Forest, from: Int, to: Int, nodes: [Int]) {
+  require forest.has(from), forest.has(to), forest.distance_of(from, to) == nodes.size - 1
+  require every steps, node in nodes { forest.step_along(from, to, steps) == node }
+
+  claim forest.is_simple_walk(from, to, nodes)
+  claim every steps, node in nodes { forest.is_reached_after(from, to, steps, node) }
+
+  climbs_meet(forest, from, to, forest.fork_of(from, to) else 0)
+  prove every steps, node in nodes { forest.is_reached_after(from, to, steps, node) } by {
+    steps_are_distances(forest, from, to, steps, node)
+  }
+
+  prove every i in 1..nodes.size { forest.are_adjacent(nodes[i - 1], nodes[i]) } by {
+    steps_are_adjacent(forest, from, to, i)
+  }
+}
