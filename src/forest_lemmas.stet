@@ -67,6 +67,20 @@ proof fn fork_is_symmetric(forest: Forest, a: Int, b: Int) {
   chains.fork_is_symmetric(forest.chains, forest.rank(a), forest.rank(b))
 }
 
+// Moving up from a node doesn't change its fork with another, unless the move passes that fork.
+proof fn fork_from_above(forest: Forest, top: Int, node: Int, other: Int) {
+  require forest.has(node), forest.has(other), forest.is_above(top, node)
+  require if forest.fork_of(node, other) is some(fork) { forest.is_above(fork, top) }
+
+  claim forest.fork_of(top, other) == forest.fork_of(node, other)
+
+  if forest.fork_of(node, other) is some(fork) { fork_is_deepest(forest, top, other, fork) }
+  if forest.fork_of(top, other) is some(fork) {
+    above_is_transitive(forest, fork, top, node)
+    fork_is_deepest(forest, node, other, fork)
+  }
+}
+
 proof fn related_is_transitive(forest: Forest, a: Int, b: Int, c: Int) {
   require forest.has(a), forest.has(b), forest.has(c)
 

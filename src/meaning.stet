@@ -25,6 +25,7 @@ pub spec fn Forest.follow(self, node: Int, steps: Int) -> Int? {
 
 pub spec fn Forest.depth_of(self, node: Int) -> Int {
   decreases @rank(node)
+  claim result >= 0
   claim if @has(node) { result == @chains.depth_of(@positions[node]) }
 
   if @link(node) is some(parent) { @depth_of(parent) + 1 } else { 0 }
@@ -85,20 +86,62 @@ pub spec fn Forest.is_meeting_point(self, a: Int, b: Int, c: Int, node: Int) -> 
   @is_on_path(a, b, node) and @is_on_path(b, c, node) and @is_on_path(a, c, node)
 }
 
-// Whether some members are the skeleton of a choice. It says nothing of the edges' summaries.
+pub spec fn Skeleton.has(self, node: Int) -> Bool { is_member(node, @members) }
+
+// Whether a skeleton is this forest's, for a choice. It says nothing of the edges' summaries.
 pub spec fn Forest.is_skeleton_of<Summary: Owned>(
+  self,
+  skeleton: Skeleton<Summary>,
+  chosen: [Int],
+) -> Bool {
+  identical(skeleton.original, self)
+    and @are_members_for(skeleton.members, chosen)
+    and @is_matched_by(skeleton.members)
+}
+
+// Whether the members are just the chosen nodes and their forks.
+spec fn Forest.are_members_for<Summary: Owned>(
   self,
   members: [Member<Summary>],
   chosen: [Int],
 ) -> Bool {
+  opaque
+
   members.size <= max(2 * count_distinct(chosen) - 1, 0)
-    and members.all_distinct(member => member.node)
     and @has_all_forks(members, chosen)
     and every member in members {
-      @is_fork_of(member.node, chosen)
-        and member.is_chosen == chosen.has(member.node)
-        and @has_true_edge(member, members)
+      @is_fork_of(member.node, chosen) and member.is_chosen == chosen.has(member.node)
     }
+}
+
+// Whether the members are arranged as they are in the forest, with no fork missing between them.
+spec fn Forest.is_matched_by<Summary: Owned>(self, members: [Member<Summary>]) -> Bool {
+  opaque
+
+  nodes = members.map(member => member.node)
+  members.all_distinct(member => member.node)
+    and @is_depth_first(nodes)
+    and @has_all_forks(members, nodes)
+    and every member in members {
+      @has(member.node)
+        and @has_true_edge(member, members)
+        and member.level == @count_above(member.node, nodes)
+    }
+}
+
+// Each node is followed at once by all of its descendants.
+spec fn Forest.is_depth_first(self, nodes: [Int]) -> Bool {
+  every i, top in nodes {
+    every k, bottom in nodes {
+      if @is_above(top, bottom) {
+        i <= k and every j in i..k { @is_above(top, nodes[j]) }
+      }
+    }
+  }
+}
+
+spec fn Forest.count_above(self, node: Int, nodes: [Int]) -> Int {
+  nodes.count(other => @is_strictly_above(other, node))
 }
 
 spec fn count_distinct(nodes: [Int]) -> Int { SpecSet.of(nodes).size() }

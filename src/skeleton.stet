@@ -10,7 +10,12 @@ pub type Skeleton<Summary: Owned> {
   // children, and a reverse loop meets children first.
   pub readonly members: List<Member<Summary>>,
   indexes: Map<Int, Int>,  // Where each node is in `members`.
+
+  // What it was taken from. Only claims can read this, and it takes no memory.
+  pub readonly original: ProofOnly<Forest>,
 }
+  claim is_index_of(@indexes, @members)
+  claim @original.is_matched_by(@members)
 
 pub data Member<Summary: Owned> {
   node: Int,
@@ -30,7 +35,7 @@ pub data Edge<Summary: Owned> {
 // this takes O(k log k + k log n) time. Its edges have a length, and no other summary.
 pub fn Forest.skeleton(self, chosen: [Int]) -> Skeleton<()> fails UnknownNode {
   claim succeeds == every node in chosen { @has(node) }
-  claim if succeeds { @is_skeleton_of(result.members, chosen) }
+  claim if succeeds { @is_skeleton_of(result, chosen) }
 
   @skeleton_with(chosen, (_, _) => ())
 }
@@ -46,18 +51,17 @@ pub fn Forest.skeleton_with<Summary: Owned, E>(
     every node in chosen { @has(node) }
   }
 
-  claim if succeeds { @is_skeleton_of(result.members, chosen) }
+  claim if succeeds { @is_skeleton_of(result, chosen) }
 
   picked = @positions_of(chosen)
   kept = @chains.with_forks(picked)
 
-  var skeleton = Skeleton<Summary> { members: [], indexes: Map() }
+  var draft = Draft<Summary> { members: [], indexes: Map() }
   for i, at in kept {
-    invariant skeleton.members.size == i
-    invariant every j in 0..i { @is_member_for(skeleton.members[j], picked, kept, j) }
+    invariant draft.members.size == i
+    invariant every j in 0..i { @is_member_for(draft.members[j], picked, kept, j) }
 
     node = @node_at(at)
-    is_chosen = picked.get(picked.partition_point(other => other < at)) == at
 
     // Where a member forks from the one before it is the nearest member above it.
     above = if i == 0 { none } else { @chains.common_ancestor(kept[i - 1], at) }
@@ -67,11 +71,12 @@ pub fn Forest.skeleton_with<Summary: Owned, E>(
       Edge { parent, length, summary: summary_of(parent, node) }
     })
 
-    skeleton.add(node, is_chosen, edge)
+    draft.add(node, is_in_sorted(at, picked), edge)
   }
 
-  proof members_form_skeleton(self, skeleton.members, chosen, picked, kept)
-  skeleton
+  proof members_form_skeleton(self, draft.members, chosen, picked, kept)
+  Draft { members, indexes } = take draft
+  Skeleton { members, indexes, original: proof_only(self) }
 }
 
 // The positions of some nodes, in order and once each.
@@ -87,40 +92,70 @@ fn Forest.positions_of(self, nodes: [Int]) -> List<Int> fails UnknownNode {
   positions
 }
 
-fn Skeleton.add(edit self, node: Int, is_chosen: Bool, take edge: Edge<Summary>?) {
+fn is_in_sorted(at: Int, positions: [Int]) -> Bool {
+  claim if positions.is_sorted() { result == positions.has(at) }
+
+  positions.get(positions.partition_point(other => other < at)) == at
+}
+
+// A skeleton that's being built, and so doesn't match its forest yet.
+type Draft<Summary: Owned> { members: List<Member<Summary>>, indexes: Map<Int, Int> }
+  claim is_index_of(@indexes, @members)
+  claim every member in @members { is_one_level_down(member, @members) }
+
+fn Draft.add(edit self, node: Int, is_chosen: Bool, take edge: Edge<Summary>?) {
   level = if edge is some(up) { @top_of(up).level + 1 } else { 0 }
   @indexes[node] = @members.size
   @members.push(Member { node, is_chosen, level, edge })
 }
 
-fn Skeleton.top_of(self, edge: Edge<Summary>) -> read Member<Summary> {
-  @members[@index_of(edge.parent) else panic("a parent is added before its children")]
+fn Draft.top_of(self, edge: Edge<Summary>) -> read Member<Summary> {
+  @members[@indexes.get(edge.parent) else panic("a parent is added before its children")]
 }
 
 // The members' nodes, in the same order.
 pub fn Skeleton.nodes(self) -> List<Int> { @members.map(member => member.node) }
 
 // Where a node is in `members`, or none if it wasn't kept.
-pub fn Skeleton.index_of(self, node: Int) -> Int? { try @indexes.get(node) }
+pub fn Skeleton.index_of(self, node: Int) -> Int? {
+  claim (result is not none) == @has(node)
+  claim if result is some(index) { @members.get(index)?.node == node }
+
+  try @indexes.get(node)
+}
 
 // This and the questions below fail for a node that isn't a member.
 pub fn Skeleton.member(self, node: Int) -> read Member<Summary> fails UnknownNode {
+  claim succeeds == @has(node)
+  claim if succeeds {
+    result.node == node and any member in @members { identical(result, member) }
+  }
+
   @members[@index_of(node) else fail UnknownNode { node }]
 }
 
 // The same as the forest's answer. It follows the skeleton's edges, so its time grows with the two
 // members' levels.
 pub fn Skeleton.common_ancestor(self, a: Int, b: Int) -> Int? fails UnknownNode {
+  claim succeeds == (@has(a) and @has(b))
+  claim if succeeds { result == @original.fork_of(a, b) }
+
   (try @join(a, b)).top
 }
 
 // Whether `ancestor` is at or above `node`, as it is in the forest.
 pub fn Skeleton.is_ancestor(self, ancestor: Int, node: Int) -> Bool fails UnknownNode {
+  claim succeeds == (@has(ancestor) and @has(node))
+  claim if succeeds { result == @original.is_above(ancestor, node) }
+
   @common_ancestor(ancestor, node) == ancestor
 }
 
 // The number of the forest's edges between two members, or none if they're unrelated.
 pub fn Skeleton.distance(self, a: Int, b: Int) -> Int? fails UnknownNode {
+  claim succeeds == (@has(a) and @has(b))
+  claim if succeeds { result == @original.distance_of(a, b) }
+
   (try @join(a, b)).distance
 }
 
@@ -128,11 +163,28 @@ type Junction { top: Int, distance: Int }
 
 // Moves the lower of two members up an edge at a time, until they meet or run out of edges.
 fn Skeleton.join(self, a: Int, b: Int) -> Junction? fails UnknownNode {
-  var lower = a, upper = b, distance = 0
+  spec forest = @original
+
+  claim succeeds == (@has(a) and @has(b))
+  claim if succeeds { (result is not none) == forest.is_related(a, b) }
+  claim if succeeds and result is some(junction) {
+    forest.fork_of(a, b) == junction.top and forest.distance_of(a, b) == junction.distance
+  }
+
+  // Only these two lookups can fail.
+  var lower = @member(a).node, upper = @member(b).node, distance = 0
   loop {
+    spec depths = forest.depth_of(lower) + forest.depth_of(upper)
+
+    invariant @has(lower) and @has(upper) and forest.fork_of(lower, upper) == forest.fork_of(a, b)
+    invariant distance + depths == forest.depth_of(a) + forest.depth_of(b)
+    decreases depths
+
+    proof fork_is_symmetric(forest, lower, upper)
     if @member(lower).level < @member(upper).level { swap(edit lower, edit upper) }
     if lower == upper { return Junction { top: upper, distance } }
 
+    proof edge_keeps_fork(forest, @members, @member(lower), @member(upper))
     edge = try @member(lower).edge
     distance += edge.length
     lower = edge.parent

@@ -8,6 +8,21 @@ spec fn Forest.are_positions_of(self, picked: [Int], chosen: [Int]) -> Bool {
   }
 }
 
+spec fn is_index_of<Summary: Owned>(indexes: Map<Int, Int>, members: [Member<Summary>]) -> Bool {
+  (every member in members { indexes.has(member.node) })
+    and every node, index in indexes { 0 <= index < members.size and members[index].node == node }
+}
+
+spec fn is_one_level_down<Summary: Owned>(
+  member: Member<Summary>,
+  members: [Member<Summary>],
+) -> Bool {
+  edge = member.edge else return member.level == 0
+  any parent in members {
+    parent.node == edge.parent and member.level == parent.level + 1
+  }
+}
+
 // What `skeleton_with` makes of the position `kept[i]`.
 spec fn Forest.is_member_for<Summary: Owned>(
   self,
@@ -43,24 +58,48 @@ proof fn members_form_skeleton<Summary: Owned>(
   require members.size == kept.size
   require every i in 0..kept.size { forest.is_member_for(members[i], picked, kept, i) }
 
-  claim forest.is_skeleton_of(members, chosen)
+  require every member in members { is_one_level_down(member, members) }
 
+  claim forest.are_members_for(members, chosen) and forest.is_matched_by(members)
+
+  spec nodes = members.map(member => member.node)
   prove every i in 0..kept.size { forest.same_place(members[i].node, kept[i]) }
   prove members.all_distinct(member => member.node)
-  prove forest.has_all_forks(members, chosen) by {
-    prove every a in chosen {
-      every b in chosen {
-        if forest.fork_of(a, b) is some(fork) { is_member(fork, members) }
-      }
-    } by {
-      fork_is_member(forest, members, kept, a, b)
-    }
-  }
-
+  forks_are_members(forest, members, kept, chosen)
+  forks_are_members(forest, members, kept, nodes)
+  positions_are_depth_first(forest, nodes, kept)
   prove every member in members { forest.is_fork_of(member.node, chosen) }
   prove every member in members { member.is_chosen == chosen.has(member.node) }
   prove every i in 0..members.size { forest.has_true_edge(members[i], members) } by {
     edge_is_true(forest, members, picked, kept, i)
+  }
+
+  prove every i in 0..members.size {
+    members[i].level == forest.count_above(members[i].node, nodes)
+  } by {
+    level_counts_ancestors(forest, members, i)
+  }
+}
+
+proof fn forks_are_members<Summary: Owned>(
+  forest: Forest,
+  members: [Member<Summary>],
+  kept: [Int],
+  nodes: [Int],
+) {
+  require members.size == kept.size
+  require every i in 0..kept.size { forest.same_place(members[i].node, kept[i]) }
+  require every node in nodes { forest.has(node) and kept.has(forest.rank(node)) }
+  require every a in kept {
+    every b in kept { forest.chains.keeps_fork(kept, a, b) }
+  }
+
+  claim every a in nodes {
+    every b in nodes {
+      if forest.fork_of(a, b) is some(fork) { is_member(fork, members) }
+    }
+  } by {
+    fork_is_member(forest, members, kept, a, b)
   }
 }
 
@@ -93,4 +132,97 @@ proof fn edge_is_true<Summary: Owned>(
   claim forest.has_true_edge(members[i], members)
 
   chains.fork_with_previous_is_nearest(forest.chains, kept, i)
+}
+
+proof fn positions_are_depth_first(forest: Forest, nodes: [Int], kept: [Int]) {
+  require nodes.size == kept.size, chains.is_increasing(kept)
+  require every i in 0..kept.size { forest.same_place(nodes[i], kept[i]) }
+
+  claim forest.is_depth_first(nodes)
+
+  prove every i in 0..nodes.size {
+    every k in 0..nodes.size {
+      every j in i..k {
+        if forest.is_above(nodes[i], nodes[k]) { forest.is_above(nodes[i], nodes[j]) }
+      }
+    }
+  } by {
+    chains.between_is_below(forest.chains, kept[i], kept[j], kept[k])
+  }
+}
+
+proof fn level_counts_ancestors<Summary: Owned>(
+  forest: Forest,
+  members: [Member<Summary>],
+  i: Int,
+) {
+  spec nodes = members.map(member => member.node)
+
+  require 0 <= i < members.size, members.all_distinct(member => member.node)
+  require every member in members {
+    forest.has(member.node)
+      and forest.has_true_edge(member, members)
+      and is_one_level_down(member, members)
+  }
+
+  decreases forest.rank(members[i].node)
+
+  claim members[i].level == forest.count_above(members[i].node, nodes)
+
+  if members[i].edge is some(edge)
+      and members.find_where(member => member.node == edge.parent) is some(parent) {
+    level_counts_ancestors(forest, members, parent)
+    count_differs_at(
+      nodes,
+      parent,
+      other => forest.is_strictly_above(other, members[i].node),
+      other => forest.is_strictly_above(other, edge.parent),
+    )
+  }
+}
+
+proof fn ancestor_has_fewer_above(forest: Forest, nodes: [Int], top: Int, bottom: Int) {
+  require forest.has(bottom), forest.is_strictly_above(top, bottom)
+
+  claim forest.count_above(top, nodes) + Int(nodes.has(top)) <= forest.count_above(bottom, nodes)
+
+  if nodes.last() is some(last) {
+    ancestor_has_fewer_above(forest, nodes[..nodes.size - 1], top, bottom)
+    above_is_transitive(forest, last, top, bottom)
+  }
+}
+
+// Of two members, the one with the greater level isn't above the other. So their fork is a member
+// that's above it, and its edge can't go past that.
+proof fn edge_keeps_fork<Summary: Owned>(
+  forest: Forest,
+  members: [Member<Summary>],
+  lower: Member<Summary>,
+  upper: Member<Summary>,
+) {
+  require forest.is_matched_by(members), lower.node != upper.node, lower.level >= upper.level
+  require any member in members { identical(lower, member) }
+  require any member in members { identical(upper, member) }
+
+  claim match lower.edge {
+    some(edge) => is_member(edge.parent, members)
+      and edge.length > 0
+      and edge.length == forest.depth_of(lower.node) - forest.depth_of(edge.parent)
+      and forest.fork_of(edge.parent, upper.node) == forest.fork_of(lower.node, upper.node)
+    none => not forest.is_related(lower.node, upper.node)
+  }
+
+  spec nodes = members.map(member => member.node)
+  prove nodes.has(lower.node) and nodes.has(upper.node)
+  prove forest.has(lower.node) and forest.has(upper.node) and forest.has_true_edge(lower, members)
+  if forest.is_above(lower.node, upper.node) {
+    ancestor_has_fewer_above(forest, nodes, lower.node, upper.node)
+  }
+
+  prove not forest.is_above(lower.node, upper.node)
+  prove if forest.fork_of(lower.node, upper.node) is some(fork) { is_member(fork, members) }
+  if lower.edge is some(edge) {
+    fork_from_above(forest, edge.parent, lower.node, upper.node)
+    ancestor_is_shallower(forest, edge.parent, lower.node)
+  }
 }

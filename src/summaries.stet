@@ -73,7 +73,7 @@ pub fn SummarizedForest.stretch(self, top: Int, bottom: Int) -> Summary?
 // Builds the skeleton of some nodes, in which each edge has the summary of the stretch it replaces.
 pub fn SummarizedForest.skeleton(self, chosen: [Int]) -> Skeleton<Summary> fails UnknownNode {
   claim succeeds == every node in chosen { @forest.has(node) }
-  claim if succeeds { @forest.is_skeleton_of(result.members, chosen) }
+  claim if succeeds { @forest.is_skeleton_of(result, chosen) }
 
   @forest.skeleton_with(chosen, (top, bottom) => {
     @summary_between(@forest.position(top), @forest.position(bottom))
