@@ -182,6 +182,47 @@ spec fn Forest.has_true_edge<Summary: Owned>(
     }
 }
 
+// The value that `summarize` was given for the edge above a node, or none for a root.
+pub spec fn SummarizedForest.value(self, node: Int) -> Summary? { @hops.value(@forest.rank(node)) }
+
+// The `combine` that it was given.
+pub spec fn SummarizedForest.combine(self) -> fn(Summary, Summary) -> Summary {
+  @hops.combiner.combine
+}
+
+// Whether a summary is made from the values of a stretch's edges: each once, in order, and nothing
+// else. They may be grouped in any way, which makes no difference if `combine` is associative.
+pub spec fn SummarizedForest.summarizes(self, summary: Summary, top: Int, bottom: Int) -> Bool {
+  @hops.summarizes(@forest, summary, top, bottom)
+}
+
+spec fn Hops.summarizes(self, forest: Forest, summary: Summary, top: Int, bottom: Int) -> Bool {
+  decreases forest.rank(bottom) - forest.rank(top)
+
+  if not forest.has(bottom) { return false }
+  if forest.link(bottom) == top { return identical(@value(forest.rank(bottom)), some(summary)) }
+
+  any middle in 0..forest.size() {
+    forest.is_strictly_above(top, middle)
+      and forest.is_strictly_above(middle, bottom)
+      and any upper: Summary {
+        any lower: Summary {
+          @summarizes(forest, upper, top, middle)
+            and @summarizes(forest, lower, middle, bottom)
+            and @combines_to(upper, lower, summary)
+        }
+      }
+  }
+}
+
+spec fn Hops.value(self, at: Int) -> Summary? {
+  if @ways_up.get(at) is some(some(ways)) { some(ways.edge.summary) } else { none }
+}
+
+spec fn Hops.combines_to(self, upper: Summary, lower: Summary, whole: Summary) -> Bool {
+  @combiner.join(upper, lower) returns _ and identical(@combiner.join(upper, lower), whole)
+}
+
 spec fn is_member<Summary: Owned>(node: Int, members: [Member<Summary>]) -> Bool {
   any member in members { member.node == node }
 }

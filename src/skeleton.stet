@@ -52,6 +52,13 @@ pub fn Forest.skeleton_with<Summary: Owned, E>(
   }
 
   claim if succeeds { @is_skeleton_of(result, chosen) }
+  claim if succeeds {
+    every member in result.members {
+      if member.edge is some(edge) {
+        summary_of(edge.parent, member.node) returns summary and identical(edge.summary, summary)
+      }
+    }
+  }
 
   picked = @positions_of(chosen)
   kept = @chains.with_forks(picked)

@@ -6,9 +6,20 @@ part of ancestors
 // A forest with a value on each edge. It summarizes a stretch in O(log depth) calls of `combine`.
 pub type SummarizedForest<Summary: Owned + Copy> {
   pub readonly forest: Forest,
-  combine: fn(Summary, Summary) -> Summary,
+  hops: Hops<Summary>,
+}
+  claim @hops.ways_up.size == @forest.size() and @hops.are_true(@forest)
+
+type Hops<Summary: Owned + Copy> {
+  combiner: Combiner<Summary>,
   ways_up: List<WaysUp<Summary>?>,  // By position. A root has none.
 }
+
+// A caller's `combine` may panic, as a sum does if it overflows. A claim can ask whether a method
+// returns, but can't ask that of a stored function.
+type Combiner<Summary: Owned + Copy> { combine: fn(Summary, Summary) -> Summary }
+
+fn Combiner.join(self, upper: Summary, lower: Summary) -> Summary { @combine(upper, lower) }
 
 // A climb leaves a node either by its own edge or by its one shortcut. The shortcuts are
 // skew-binary jump pointers: down from a root, their lengths go 1, 1, 3, 1, 1, 3, 7 and so on.
@@ -33,30 +44,53 @@ pub fn Forest.summarize<Summary: Owned + Copy, E>(
   value_of: fn(Int) -> Summary fails E,
   take combine: fn(Summary, Summary) -> Summary,
 ) -> SummarizedForest<Summary> fails E {
-  var summarized = SummarizedForest<Summary> { forest: self, combine, ways_up: [] }
-  summarized.ways_up.reserve_exact(summarized.forest.size())
-  for at, node in summarized.forest.nodes {
-    ways = summarized.forest.chains.ancestor(at, 1).map(parent => {
-      edge = Hop { top: u32(parent), summary: value_of(node) }
-      WaysUp { shortcut: summarized.shortcut_from(edge), edge }
-    })
-
-    summarized.ways_up.push(ways)
+  claim if succeeds {
+    identical(result.forest, self) and identical(result.combine(), combine)
   }
 
-  summarized
+  claim if succeeds {
+    every node in 0..@size() {
+      if @link(node) is not none and value_of(node) returns value {
+        identical(result.value(node), some(value))
+      }
+    }
+  }
+
+  var hops = Hops<Summary> { combiner: Combiner { combine }, ways_up: [] }
+  hops.ways_up.reserve_exact(@size())
+  for at, node in @nodes {
+    invariant hops.ways_up.size == at and hops.are_true(self)
+    invariant every done in 0..at {
+      if @chains.parent(done) is not none and value_of(@nodes[done]) returns value {
+        identical(hops.value(done), some(value))
+      }
+    }
+
+    ways = @chains.ancestor(at, 1).map(parent => {
+      edge = Hop { top: u32(parent), summary: value_of(node) }
+      WaysUp { shortcut: hops.shortcut_from(edge, @chains), edge }
+    })
+
+    spec before = hops
+    hops.ways_up.push(ways)
+    proof new_hops_are_true(self, before, hops)
+  }
+
+  SummarizedForest { forest: self, hops }
 }
 
 // If the two shortcuts above an edge are equally long, the new one spans them and the edge.
 // Otherwise it's just the edge.
-fn SummarizedForest.shortcut_from(self, edge: Hop<Summary>) -> Hop<Summary> {
+fn Hops.shortcut_from(self, edge: Hop<Summary>, chains: Chains) -> Hop<Summary> {
+  claim @is_shortcut_from(edge, result)
+
   near = @ways_up[edge.top]?.shortcut else return edge
   far = @ways_up[near.top]?.shortcut else return edge
-  chains = @forest.chains
   middle = chains.depth(near.top)
   if chains.depth(edge.top) - middle != middle - chains.depth(far.top) { return edge }
 
-  Hop { top: far.top, summary: @combine(@combine(far.summary, near.summary), edge.summary) }
+  above = @combiner.join(far.summary, near.summary)
+  Hop { top: far.top, summary: @combiner.join(above, edge.summary) }
 }
 
 // Combines the values of the edges from `top` down to `bottom`, in that order. Returns none if
@@ -64,6 +98,9 @@ fn SummarizedForest.shortcut_from(self, edge: Hop<Summary>) -> Hop<Summary> {
 pub fn SummarizedForest.stretch(self, top: Int, bottom: Int) -> Summary?
     fails UnknownNode | NotAnAncestor {
   claim succeeds == (@forest.has(bottom) and @forest.is_above(top, bottom))
+  claim if succeeds {
+    if result is some(summary) { @summarizes(summary, top, bottom) } else { top == bottom }
+  }
 
   if not @forest.is_ancestor(top, bottom) { fail NotAnAncestor { top, bottom } }
   if top == bottom { return none }
@@ -74,6 +111,11 @@ pub fn SummarizedForest.stretch(self, top: Int, bottom: Int) -> Summary?
 pub fn SummarizedForest.skeleton(self, chosen: [Int]) -> Skeleton<Summary> fails UnknownNode {
   claim succeeds == every node in chosen { @forest.has(node) }
   claim if succeeds { @forest.is_skeleton_of(result, chosen) }
+  claim if succeeds {
+    every member in result.members {
+      if member.edge is some(edge) { @summarizes(edge.summary, edge.parent, member.node) }
+    }
+  }
 
   @forest.skeleton_with(chosen, (top, bottom) => {
     @summary_between(@forest.position(top), @forest.position(bottom))
@@ -82,11 +124,23 @@ pub fn SummarizedForest.skeleton(self, chosen: [Int]) -> Skeleton<Summary> fails
 
 // Takes positions, of which `top` has to be strictly above `bottom`.
 fn SummarizedForest.summary_between(self, top: Int, bottom: Int) -> Summary {
-  first = @longest_hop(bottom, top)
+  spec is_stretch = top != bottom and @forest.chains.is_above(top, bottom)
+
+  claim if is_stretch { @hops.summarizes_between(@forest, result, top, bottom) }
+
+  first = @hops.longest(bottom, top)
+  proof chains.between_is_below(@forest.chains, top, first.top, bottom)
   var at = first.top, summary = first.summary
   while at > top {
-    hop = @longest_hop(at, top)
-    summary = @combine(hop.summary, summary)
+    invariant if is_stretch {
+      @forest.chains.is_above(top, at) and @hops.summarizes_between(@forest, summary, at, bottom)
+    }
+
+    hop = @hops.longest(at, top)
+    spec lower = summary
+    summary = @hops.combiner.join(hop.summary, summary)
+    proof stretches_join(@forest, @hops, hop.summary, lower, summary, hop.top, at, bottom)
+    proof chains.between_is_below(@forest.chains, top, hop.top, at)
     at = hop.top
   }
 
@@ -94,7 +148,7 @@ fn SummarizedForest.summary_between(self, top: Int, bottom: Int) -> Summary {
 }
 
 // The longer way up from a position that doesn't pass `limit`, which is one of its ancestors.
-fn SummarizedForest.longest_hop(self, at: Int, limit: Int) -> read Hop<Summary> {
+fn Hops.longest(self, at: Int, limit: Int) -> read Hop<Summary> {
   ways = @ways_up[at] else panic("a node that's below another isn't a root")
   if ways.shortcut.top >= limit { ways.shortcut } else { ways.edge }
 }
