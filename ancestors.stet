@@ -27,6 +27,7 @@ pub type Forest {
   positions: List<u32>,  // The position of each node.
 } where is_undone_by(nodes, positions) and is_undone_by(positions, nodes)
   claim @chains.size() == @nodes.size and @positions.size == @nodes.size
+  claim @nodes.size <= order.max_nodes
 
 fn is_undone_by(forward: [u32], back: [u32]) -> Bool {
   every i, target in forward { target < back.size and back[target] == i }
@@ -67,6 +68,8 @@ pub fn Forest.size(self) -> Int { @nodes.size }
 
 // The number of edges between a node and its root.
 pub fn Forest.depth(self, node: Int) -> Int fails UnknownNode {
+  claim never panics
+  claim terminates
   claim succeeds == @has(node)
   claim if succeeds { result == @depth_of(node) }
 
@@ -75,6 +78,8 @@ pub fn Forest.depth(self, node: Int) -> Int fails UnknownNode {
 
 // Returns none for a root.
 pub fn Forest.parent(self, node: Int) -> Int? fails UnknownNode {
+  claim never panics
+  claim terminates
   claim succeeds == @has(node)
   claim if succeeds { result == @link(node) }
 
@@ -83,6 +88,8 @@ pub fn Forest.parent(self, node: Int) -> Int? fails UnknownNode {
 
 // The root of the tree that a node is in.
 pub fn Forest.root(self, node: Int) -> Int fails UnknownNode {
+  claim never panics
+  claim terminates
   claim succeeds == @has(node)
   claim if succeeds { result == @follow(node, @depth_of(node)) }
 
@@ -92,6 +99,8 @@ pub fn Forest.root(self, node: Int) -> Int fails UnknownNode {
 // The ancestor that's `height` edges above a node, so 0 gives the node and 1 its parent. Returns
 // none if the height is negative, or goes past the root.
 pub fn Forest.ancestor(self, node: Int, height: Int) -> Int? fails UnknownNode {
+  claim never panics
+  claim terminates
   claim succeeds == @has(node)
   claim if succeeds { result == @follow(node, height) }
 
@@ -101,6 +110,8 @@ pub fn Forest.ancestor(self, node: Int, height: Int) -> Int? fails UnknownNode {
 // The ancestor that's `depth` edges below the root. Returns none if the depth is negative, or the
 // node isn't that deep.
 pub fn Forest.ancestor_at_depth(self, node: Int, depth: Int) -> Int? fails UnknownNode {
+  claim never panics
+  claim terminates
   claim succeeds == @has(node)
   claim if succeeds {
     result == if depth < 0 { none } else { @follow(node, @depth_of(node) - depth) }
@@ -113,6 +124,8 @@ pub fn Forest.ancestor_at_depth(self, node: Int, depth: Int) -> Int? fails Unkno
 // The deepest node that's at or above both a and b. Returns none if they're unrelated, which is to
 // say in separate trees.
 pub fn Forest.common_ancestor(self, a: Int, b: Int) -> Int? fails UnknownNode {
+  claim never panics
+  claim terminates
   claim succeeds == (@has(a) and @has(b))
   claim if succeeds { result == @fork_of(a, b) }
 
@@ -131,6 +144,8 @@ pub fn Forest.common_ancestor(self, a: Int, b: Int) -> Int? fails UnknownNode {
 // The deepest node that's at or above all of the given ones. Returns none if any two of them are
 // unrelated, or if the list is empty.
 pub fn Forest.common_ancestor_of_all(self, nodes: [Int]) -> Int? fails UnknownNode {
+  claim never panics
+  claim terminates
   claim succeeds == every node in nodes { @has(node) }
   claim if succeeds and result is some(fork) { @has(fork) }
 
@@ -150,6 +165,8 @@ pub fn Forest.common_ancestor_of_all(self, nodes: [Int]) -> Int? fails UnknownNo
 
 // Whether `ancestor` is at or above `node`. A node counts as its own ancestor.
 pub fn Forest.is_ancestor(self, ancestor: Int, node: Int) -> Bool fails UnknownNode {
+  claim never panics
+  claim terminates
   claim succeeds == (@has(ancestor) and @has(node))
   claim if succeeds { result == @is_above(ancestor, node) }
 
@@ -158,6 +175,8 @@ pub fn Forest.is_ancestor(self, ancestor: Int, node: Int) -> Bool fails UnknownN
 
 // Whether two nodes are in the same tree.
 pub fn Forest.are_related(self, a: Int, b: Int) -> Bool fails UnknownNode {
+  claim never panics
+  claim terminates
   claim succeeds == (@has(a) and @has(b))
   claim if succeeds { result == @is_related(a, b) }
 
@@ -166,6 +185,8 @@ pub fn Forest.are_related(self, a: Int, b: Int) -> Bool fails UnknownNode {
 
 // The number of edges between two nodes, or none if they're unrelated.
 pub fn Forest.distance(self, a: Int, b: Int) -> Int? fails UnknownNode {
+  claim never panics
+  claim terminates
   claim succeeds == (@has(a) and @has(b))
   claim if succeeds { result == @distance_of(a, b) }
 

@@ -25,7 +25,7 @@ pub spec fn Forest.follow(self, node: Int, steps: Int) -> Int? {
 
 pub spec fn Forest.depth_of(self, node: Int) -> Int {
   decreases @rank(node)
-  claim result >= 0
+  claim 0 <= result <= @rank(node)
   claim if @has(node) { result == @chains.depth_of(@positions[node]) }
 
   if @link(node) is some(parent) { @depth_of(parent) + 1 } else { 0 }

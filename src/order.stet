@@ -2,7 +2,7 @@
 // Nothing here recurses, since a tree may be a million nodes deep.
 
 // The index stores node numbers in 32 bits, which halves its memory.
-const max_nodes = 0xffff_ffff
+pub const max_nodes = 0xffff_ffff
 
 pub type InvalidForest = unknown_parent(node: Int, parent: Int) | cycle(node: Int) | too_many_nodes
 

@@ -14,6 +14,8 @@ pub type Overlap =
 
 // The nodes on the way from one node to another, or none if the two are unrelated.
 pub fn Forest.path(self, from: Int, to: Int) -> List<Int>? fails UnknownNode {
+  claim never panics
+  claim terminates
   claim succeeds == (@has(from) and @has(to))
   claim if succeeds { (result is not none) == @is_related(from, to) }
   claim if succeeds and result is some(nodes) {
@@ -53,6 +55,8 @@ fn Forest.climb(self, bottom: Int, top: Int) -> List<Int> fails UnknownNode {
 // The node that's `steps` edges along a path, found without listing the path. Returns none if the
 // ends are unrelated, or if `steps` is negative or goes past the end.
 pub fn Forest.node_on_path(self, from: Int, to: Int, steps: Int) -> Int? fails UnknownNode {
+  claim never panics
+  claim terminates
   claim succeeds == (@has(from) and @has(to))
   claim if succeeds {
     every node: Int { (result == node) == @is_reached_after(from, to, steps, node) }
@@ -61,6 +65,7 @@ pub fn Forest.node_on_path(self, from: Int, to: Int, steps: Int) -> Int? fails U
   }
 
   top = try @common_ancestor(from, to)
+  proof climbs_meet(self, from, to, top)
   rise = @depth(from) - @depth(top)
   length = rise + @depth(to) - @depth(top)
   if steps <= rise { @ancestor(from, steps) } else { @ancestor(to, length - steps) }
@@ -68,6 +73,8 @@ pub fn Forest.node_on_path(self, from: Int, to: Int, steps: Int) -> Int? fails U
 
 // Whether there's a path between `from` and `to`, and `node` is on it.
 pub fn Forest.path_has(self, from: Int, to: Int, node: Int) -> Bool fails UnknownNode {
+  claim never panics
+  claim terminates
   claim succeeds == (@has(from) and @has(to) and @has(node))
   claim if succeeds { result == @is_on_path(from, to, node) }
 
@@ -79,6 +86,8 @@ pub fn Forest.path_has(self, from: Int, to: Int, node: Int) -> Bool fails Unknow
 // a to b, and what the common ancestor of a and b would be if c were the root. Returns none unless
 // all three are in the same tree.
 pub fn Forest.meeting_point(self, a: Int, b: Int, c: Int) -> Int? fails UnknownNode {
+  claim never panics
+  claim terminates
   claim succeeds == (@has(a) and @has(b) and @has(c))
   claim if succeeds {
     (result is not none) == (@is_related(a, b) and @is_related(a, c))
@@ -103,6 +112,8 @@ pub fn Forest.meeting_point(self, a: Int, b: Int, c: Int) -> Int? fails UnknownN
 
 // Finds what two paths share. Each is given as its two ends.
 pub fn Forest.overlap(self, first: (Int, Int), second: (Int, Int)) -> Overlap fails UnknownNode {
+  claim never panics
+  claim terminates
   claim succeeds == (@has(first.0) and @has(first.1) and @has(second.0) and @has(second.1))
   claim if succeeds {
     (result is not :unrelated)

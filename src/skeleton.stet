@@ -34,10 +34,38 @@ pub data Edge<Summary: Owned> {
 // Builds the skeleton of some nodes, which may repeat and be in any order. For k nodes out of n,
 // this takes O(k log k + k log n) time. Its edges have a length, and no other summary.
 pub fn Forest.skeleton(self, chosen: [Int]) -> Skeleton<()> fails UnknownNode {
+  claim never panics
+  claim terminates
   claim succeeds == every node in chosen { @has(node) }
   claim if succeeds { @is_skeleton_of(result, chosen) }
 
-  @skeleton_with(chosen, (_, _) => ())
+  picked = @positions_of(chosen)
+  kept = @chains.with_forks(picked)
+
+  var members = List<Member<()>>(), indexes = Map<Int, Int>()
+  members.reserve_exact(kept.size)
+  for i, at in kept {
+    invariant members.size == i and is_index_of(indexes, members)
+    invariant every j in 0..i { @is_member_for(members[j], picked, kept, j) }
+    invariant every member in members { is_one_level_down(member, members) }
+    invariant every member in members { member.level < i }
+
+    // Where a member forks from the one before it is the nearest member above it.
+    above = if i == 0 { none } else { @chains.common_ancestor(kept[i - 1], at) }
+    edge = above.map(top => {
+      Edge { parent: @node_at(top), length: @chains.depth(at) - @chains.depth(top), summary: () }
+    })
+
+    prove if above is some(top) { kept[..i].has(top) and kept[..i].is_sorted() }
+    level = if above is some(top) { members[count_below(top, kept[..i])].level + 1 } else { 0 }
+    is_chosen = picked.get(count_below(at, picked)) == at
+    node = @node_at(at)
+    indexes[node] = i
+    members.push(Member { node, is_chosen, level, edge })
+  }
+
+  proof members_form_skeleton(self, members, chosen, picked, kept)
+  Skeleton { members, indexes, original: proof_only(self) }
 }
 
 // The same, but calls `summary_of(top, bottom)` with the two ends of each edge for its summary. To
@@ -60,30 +88,28 @@ pub fn Forest.skeleton_with<Summary: Owned, E>(
     }
   }
 
-  picked = @positions_of(chosen)
-  kept = @chains.with_forks(picked)
+  Skeleton { members: plain, indexes, original } = @skeleton(chosen)
+  var members = List<Member<Summary>>()
+  members.reserve_exact(plain.size)
+  for i, member in plain {
+    invariant members.size == i
+    invariant every j in 0..i { has_same_shape(members[j], plain[j]) }
 
-  var draft = Draft<Summary> { members: [], indexes: Map() }
-  for i, at in kept {
-    invariant draft.members.size == i
-    invariant every j in 0..i { @is_member_for(draft.members[j], picked, kept, j) }
-
-    node = @node_at(at)
-
-    // Where a member forks from the one before it is the nearest member above it.
-    above = if i == 0 { none } else { @chains.common_ancestor(kept[i - 1], at) }
-    edge = above.map(top => {
-      parent = @node_at(top)
-      length = @chains.depth(at) - @chains.depth(top)
-      Edge { parent, length, summary: summary_of(parent, node) }
+    proof edge_is_a_stretch(self, plain, i)
+    edge = member.edge.map(up => {
+      Edge { parent: up.parent, length: up.length, summary: summary_of(up.parent, member.node) }
     })
 
-    draft.add(node, is_in_sorted(at, picked), edge)
+    members.push(Member {
+      node: member.node,
+      is_chosen: member.is_chosen,
+      level: member.level,
+      edge,
+    })
   }
 
-  proof members_form_skeleton(self, draft.members, chosen, picked, kept)
-  Draft { members, indexes } = take draft
-  Skeleton { members, indexes, original: proof_only(self) }
+  proof summaries_keep_shape(self, members, plain, chosen)
+  Skeleton { members, indexes, original }
 }
 
 // The positions of some nodes, in order and once each.
@@ -99,32 +125,27 @@ fn Forest.positions_of(self, nodes: [Int]) -> List<Int> fails UnknownNode {
   positions
 }
 
-fn is_in_sorted(at: Int, positions: [Int]) -> Bool {
-  claim if positions.is_sorted() { result == positions.has(at) }
+// Where a position is in a sorted list, or would go.
+fn count_below(at: Int, sorted: [Int]) -> Int {
+  claim 0 <= result <= sorted.size
+  claim if sorted.is_sorted() and sorted.has(at) { sorted.get(result) == at }
 
-  positions.get(positions.partition_point(other => other < at)) == at
-}
-
-// A skeleton that's being built, and so doesn't match its forest yet.
-type Draft<Summary: Owned> { members: List<Member<Summary>>, indexes: Map<Int, Int> }
-  claim is_index_of(@indexes, @members)
-  claim every member in @members { is_one_level_down(member, @members) }
-
-fn Draft.add(edit self, node: Int, is_chosen: Bool, take edge: Edge<Summary>?) {
-  level = if edge is some(up) { @top_of(up).level + 1 } else { 0 }
-  @indexes[node] = @members.size
-  @members.push(Member { node, is_chosen, level, edge })
-}
-
-fn Draft.top_of(self, edge: Edge<Summary>) -> read Member<Summary> {
-  @members[@indexes.get(edge.parent) else panic("a parent is added before its children")]
+  sorted.partition_point(other => other < at)
 }
 
 // The members' nodes, in the same order.
-pub fn Skeleton.nodes(self) -> List<Int> { @members.map(member => member.node) }
+pub fn Skeleton.nodes(self) -> List<Int> {
+  claim never panics
+  claim terminates
+  claim result.size == @members.size and every i, member in @members { result[i] == member.node }
+
+  @members.map(member => member.node)
+}
 
 // Where a node is in `members`, or none if it wasn't kept.
 pub fn Skeleton.index_of(self, node: Int) -> Int? {
+  claim never panics
+  claim terminates
   claim (result is not none) == @has(node)
   claim if result is some(index) { @members.get(index)?.node == node }
 
@@ -133,6 +154,8 @@ pub fn Skeleton.index_of(self, node: Int) -> Int? {
 
 // This and the questions below fail for a node that isn't a member.
 pub fn Skeleton.member(self, node: Int) -> read Member<Summary> fails UnknownNode {
+  claim never panics
+  claim terminates
   claim succeeds == @has(node)
   claim if succeeds {
     result.node == node and any member in @members { identical(result, member) }
@@ -144,6 +167,8 @@ pub fn Skeleton.member(self, node: Int) -> read Member<Summary> fails UnknownNod
 // The same as the forest's answer. It follows the skeleton's edges, so its time grows with the two
 // members' levels.
 pub fn Skeleton.common_ancestor(self, a: Int, b: Int) -> Int? fails UnknownNode {
+  claim never panics
+  claim terminates
   claim succeeds == (@has(a) and @has(b))
   claim if succeeds { result == @original.fork_of(a, b) }
 
@@ -152,6 +177,8 @@ pub fn Skeleton.common_ancestor(self, a: Int, b: Int) -> Int? fails UnknownNode 
 
 // Whether `ancestor` is at or above `node`, as it is in the forest.
 pub fn Skeleton.is_ancestor(self, ancestor: Int, node: Int) -> Bool fails UnknownNode {
+  claim never panics
+  claim terminates
   claim succeeds == (@has(ancestor) and @has(node))
   claim if succeeds { result == @original.is_above(ancestor, node) }
 
@@ -160,6 +187,8 @@ pub fn Skeleton.is_ancestor(self, ancestor: Int, node: Int) -> Bool fails Unknow
 
 // The number of the forest's edges between two members, or none if they're unrelated.
 pub fn Skeleton.distance(self, a: Int, b: Int) -> Int? fails UnknownNode {
+  claim never panics
+  claim terminates
   claim succeeds == (@has(a) and @has(b))
   claim if succeeds { result == @original.distance_of(a, b) }
 

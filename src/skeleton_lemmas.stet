@@ -13,10 +13,7 @@ spec fn is_index_of<Summary: Owned>(indexes: Map<Int, Int>, members: [Member<Sum
     and every node, index in indexes { 0 <= index < members.size and members[index].node == node }
 }
 
-spec fn is_one_level_down<Summary: Owned>(
-  member: Member<Summary>,
-  members: [Member<Summary>],
-) -> Bool {
+spec fn is_one_level_down(member: Member<()>, members: [Member<()>]) -> Bool {
   edge = member.edge else return member.level == 0
   any parent in members {
     parent.node == edge.parent and member.level == parent.level + 1
@@ -24,13 +21,7 @@ spec fn is_one_level_down<Summary: Owned>(
 }
 
 // What `skeleton_with` makes of the position `kept[i]`.
-spec fn Forest.is_member_for<Summary: Owned>(
-  self,
-  member: Member<Summary>,
-  picked: [Int],
-  kept: [Int],
-  i: Int,
-) -> Bool {
+spec fn Forest.is_member_for(self, member: Member<()>, picked: [Int], kept: [Int], i: Int) -> Bool {
   at = kept.get(i) else return false
   above = if i == 0 { none } else { @chains.fork_of(kept[i - 1], at) }
   @same_place(member.node, at) and member.is_chosen == picked.has(at) and match member.edge {
@@ -40,9 +31,19 @@ spec fn Forest.is_member_for<Summary: Owned>(
   }
 }
 
-proof fn members_form_skeleton<Summary: Owned>(
+proof fn edge_is_a_stretch(forest: Forest, members: [Member<()>], i: Int) {
+  require forest.is_matched_by(members), 0 <= i < members.size
+
+  claim if members[i].edge is some(edge) {
+    forest.has(members[i].node) and forest.is_strictly_above(edge.parent, members[i].node)
+  }
+
+  unfold forest.is_matched_by(members)
+}
+
+proof fn members_form_skeleton(
   forest: Forest,
-  members: [Member<Summary>],
+  members: [Member<()>],
   chosen: [Int],
   picked: [Int],
   kept: [Int],
@@ -81,12 +82,7 @@ proof fn members_form_skeleton<Summary: Owned>(
   }
 }
 
-proof fn forks_are_members<Summary: Owned>(
-  forest: Forest,
-  members: [Member<Summary>],
-  kept: [Int],
-  nodes: [Int],
-) {
+proof fn forks_are_members(forest: Forest, members: [Member<()>], kept: [Int], nodes: [Int]) {
   require members.size == kept.size
   require every i in 0..kept.size { forest.same_place(members[i].node, kept[i]) }
   require every node in nodes { forest.has(node) and kept.has(forest.rank(node)) }
@@ -103,13 +99,7 @@ proof fn forks_are_members<Summary: Owned>(
   }
 }
 
-proof fn fork_is_member<Summary: Owned>(
-  forest: Forest,
-  members: [Member<Summary>],
-  kept: [Int],
-  a: Int,
-  b: Int,
-) {
+proof fn fork_is_member(forest: Forest, members: [Member<()>], kept: [Int], a: Int, b: Int) {
   require members.size == kept.size, forest.has(a), forest.has(b)
   require every i in 0..kept.size { forest.same_place(members[i].node, kept[i]) }
   require forest.chains.keeps_fork(kept, forest.positions[a], forest.positions[b])
@@ -117,13 +107,7 @@ proof fn fork_is_member<Summary: Owned>(
   claim if forest.fork_of(a, b) is some(fork) { is_member(fork, members) }
 }
 
-proof fn edge_is_true<Summary: Owned>(
-  forest: Forest,
-  members: [Member<Summary>],
-  picked: [Int],
-  kept: [Int],
-  i: Int,
-) {
+proof fn edge_is_true(forest: Forest, members: [Member<()>], picked: [Int], kept: [Int], i: Int) {
   require members.size == kept.size, 0 <= i < kept.size, chains.is_increasing(kept)
   require every j in 0..kept.size { forest.same_place(members[j].node, kept[j]) }
   require forest.is_member_for(members[i], picked, kept, i)
@@ -151,11 +135,7 @@ proof fn positions_are_depth_first(forest: Forest, nodes: [Int], kept: [Int]) {
   }
 }
 
-proof fn level_counts_ancestors<Summary: Owned>(
-  forest: Forest,
-  members: [Member<Summary>],
-  i: Int,
-) {
+proof fn level_counts_ancestors(forest: Forest, members: [Member<()>], i: Int) {
   spec nodes = members.map(member => member.node)
 
   require 0 <= i < members.size, members.all_distinct(member => member.node)
@@ -225,4 +205,40 @@ proof fn edge_keeps_fork<Summary: Owned>(
     fork_from_above(forest, edge.parent, lower.node, upper.node)
     ancestor_is_shallower(forest, edge.parent, lower.node)
   }
+}
+
+// Whether two members differ only in their summaries.
+spec fn has_same_shape<Summary: Owned>(member: Member<Summary>, plain: Member<()>) -> Bool {
+  member.node == plain.node
+    and member.is_chosen == plain.is_chosen
+    and member.level == plain.level
+    and member.edge?.parent == plain.edge?.parent
+    and member.edge?.length == plain.edge?.length
+}
+
+proof fn summaries_keep_shape<Summary: Owned>(
+  forest: Forest,
+  members: [Member<Summary>],
+  plain: [Member<()>],
+  chosen: [Int],
+) {
+  require forest.are_members_for(plain, chosen), forest.is_matched_by(plain)
+  require members.size == plain.size,
+    every i in 0..plain.size { has_same_shape(members[i], plain[i]) }
+
+  claim forest.are_members_for(members, chosen) and forest.is_matched_by(members)
+
+  prove members.map(member => member.node) == plain.map(member => member.node)
+  prove every node: Int { is_member(node, members) == is_member(node, plain) }
+  prove forest.are_members_for(members, chosen) by {
+    unfold forest.are_members_for(plain, chosen)
+    unfold forest.are_members_for(members, chosen)
+  }
+
+  unfold forest.is_matched_by(plain)
+  prove every i in 0..plain.size { forest.has_true_edge(members[i], members) } by {
+    prove forest.has_true_edge(plain[i], plain)
+  }
+
+  unfold forest.is_matched_by(members)
 }

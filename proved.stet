@@ -1,0 +1,32 @@
+// Laws that take several calls, made as a user would make them.
+import ./ancestors { Forest, Skeleton }
+
+// Ancestry and distances in a skeleton match the original.
+pub fn skeleton_agrees_with_forest(forest: Forest, chosen: [Int], a: Int, b: Int) -> Bool {
+  claim never panics
+  claim terminates
+  claim if succeeds { result }
+  claim if chosen.has(a) and chosen.has(b) and chosen.all(node => forest.has(node)) { succeeds }
+
+  skeleton = forest.skeleton(chosen)
+  skeleton.common_ancestor(a, b) == forest.common_ancestor(a, b)
+    and skeleton.is_ancestor(a, b) == forest.is_ancestor(a, b)
+    and skeleton.distance(a, b) == forest.distance(a, b)
+}
+
+fn least(upper: u32, lower: u32) -> u32 { min(upper, lower) }
+
+// With a `combine` that always returns, so do `summarize` and the questions that follow it.
+pub fn stretch_returns(forest: Forest, top: Int, bottom: Int) -> u32? {
+  claim never panics
+  claim terminates
+
+  forest.summarize(node => u32.wrap(node), least).stretch(top, bottom)
+}
+
+pub fn summarized_skeleton_returns(forest: Forest, chosen: [Int]) -> Skeleton<u32> {
+  claim never panics
+  claim terminates
+
+  forest.summarize(node => u32.wrap(node), least).skeleton(chosen)
+}
