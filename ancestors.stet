@@ -36,6 +36,8 @@ fn is_undone_by(forward: [u32], back: [u32]) -> Bool {
 // Indexes the forest in which `parents[n]` is the parent of node n, or none if n is a root. A
 // parent may come before or after its children. This takes linear time.
 pub fn Forest.new(parents: [Int?]) -> Forest fails InvalidForest {
+  claim succeeds == order.is_forest(parents)
+  claim if fails fault { order.is_first_fault(parents, fault) }
   claim if succeeds { result.size() == parents.size }
   claim if succeeds {
     every node, parent in parents { result.link(node) == parent }

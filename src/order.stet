@@ -1,6 +1,8 @@
 // Checks that parent links form a forest, and chooses the order in which the index keeps its nodes.
 // Nothing here recurses, since a tree may be a million nodes deep.
 
+part order_lemmas
+
 // The index stores node numbers in 32 bits, which halves its memory.
 pub const max_nodes = 0xffff_ffff
 
@@ -23,6 +25,9 @@ type Subtree { size: u32 = 1, unmeasured_children: u32 = 0, largest_child_size: 
 // Lists the nodes so that each is followed at once by all of its descendants. A node's first child
 // is the one with the largest subtree. Ties, the other children and the roots go by node number.
 pub fn largest_first(parents: [Int?]) -> List<u32> fails InvalidForest {
+  claim succeeds == is_forest(parents)
+  claim if fails fault { is_first_fault(parents, fault) }
+
   check_links(parents)
 
   var subtrees = List.filled(parents.size, Subtree {})
@@ -39,6 +44,9 @@ pub fn largest_first(parents: [Int?]) -> List<u32> fails InvalidForest {
 }
 
 fn check_links(parents: [Int?]) fails InvalidForest {
+  claim succeeds == has_known_links(parents)
+  claim if fails fault { is_first_fault(parents, fault) }
+
   if parents.size > max_nodes { fail :too_many_nodes }
   for node, link in parents {
     if link is some(parent) and not 0 <= parent < parents.size {
@@ -49,30 +57,62 @@ fn check_links(parents: [Int?]) fails InvalidForest {
 
 // Fills in the subtrees from the leaves up, and returns the nodes in the order they were finished.
 fn measure(parents: [Int?], edit subtrees: [Subtree]) -> List<u32> fails InvalidForest {
-  for link in parents {
+  proved require has_known_links(parents), subtrees.size == parents.size
+  proved require every subtree in subtrees { subtree == Subtree {} }
+
+  claim succeeds == is_forest(parents)
+  claim if fails fault { is_first_fault(parents, fault) }
+
+  for child, link in parents {
+    invariant every node, subtree in subtrees {
+      subtree.unmeasured_children
+        == range_list(0, child).count(other => is_child(parents, other, node))
+    }
+
     if link is some(parent) { subtrees[parent].unmeasured_children += 1 }
   }
 
   var finished = List<u32>()
   finished.reserve(parents.size)
   for node, subtree in subtrees {
+    invariant finished.all_distinct(leaf => leaf) and every leaf in finished { leaf < node }
+    invariant every other in 0..node {
+      is_listed(other, finished) == (subtrees[other].unmeasured_children == 0)
+    }
+
     if subtree.unmeasured_children == 0 { finished.push(u32(node)) }
   }
 
+  proof leaves_are_finished(parents, subtrees, finished)
   var next = 0
   while next < finished.size {
+    invariant is_progress(parents, subtrees, finished, next)
+    decreases parents.size - next
+
+    spec (earlier_subtrees, earlier_finished) = (subtrees, finished)
     node = finished[next]
     next += 1
-    parent = parents[node] else continue
-    size = subtrees[node].size
-    edit above = subtrees[parent]
-    above.size += size
-    above.largest_child_size = max(above.largest_child_size, size)
-    above.unmeasured_children -= 1
-    if above.unmeasured_children == 0 { finished.push(u32(parent)) }
+    if parents[node] is some(parent) {
+      size = subtrees[node].size
+      edit above = subtrees[parent]
+      above.size += size
+      above.largest_child_size = max(above.largest_child_size, size)
+      above.unmeasured_children -= 1
+      if above.unmeasured_children == 0 { finished.push(u32(parent)) }
+    }
+
+    proof step_keeps_progress(
+      parents,
+      earlier_subtrees,
+      earlier_finished,
+      subtrees,
+      finished,
+      next - 1,
+    )
   }
 
   // Whatever hangs from a cycle has been finished, so only the cycle's own nodes are still waiting.
+  proof only_cycles_wait(parents, subtrees, finished)
   if subtrees.find_where(subtree => subtree.unmeasured_children > 0) is some(node) {
     fail :cycle(node)
   }
@@ -106,4 +146,50 @@ fn Room.place(edit self, size: u32) -> u32 {
 
   @next_offset += size
   @next_offset - size
+}
+
+// The claims about refusals are written in these terms.
+
+pub spec fn is_forest(parents: [Int?]) -> Bool {
+  has_known_links(parents) and every node in 0..parents.size { not is_on_cycle(parents, node) }
+}
+
+// Whether a fault is real, and is the one that should be reported if there are several.
+pub spec fn is_first_fault(parents: [Int?], fault: InvalidForest) -> Bool {
+  match fault {
+    :too_many_nodes => parents.size > max_nodes
+    :unknown_parent(node, parent) => is_child(parents, node, parent)
+      and has_unknown_parent(parents, node)
+      and every lower in 0..node { not has_unknown_parent(parents, lower) }
+    :cycle(node) => has_known_links(parents)
+      and is_on_cycle(parents, node)
+      and every lower in 0..node { not is_on_cycle(parents, lower) }
+  }
+}
+
+spec fn has_known_links(parents: [Int?]) -> Bool {
+  parents.size <= max_nodes
+    and every node in 0..parents.size { not has_unknown_parent(parents, node) }
+}
+
+spec fn has_unknown_parent(parents: [Int?], node: Int) -> Bool {
+  parent_of(parents, node) is some(parent) and not 0 <= parent < parents.size
+}
+
+// A cycle can't have more links than there are nodes.
+spec fn is_on_cycle(parents: [Int?], node: Int) -> Bool {
+  any steps in 1..=parents.size { follow(parents, node, steps) == node }
+}
+
+spec fn follow(parents: [Int?], node: Int, steps: Int) -> Int? {
+  if steps <= 0 { node } else { follow(parents, try parent_of(parents, node), steps - 1) }
+}
+
+spec fn parent_of(parents: [Int?], node: Int) -> Int? {
+  if 0 <= node < parents.size { parents[node] } else { none }
+}
+
+// The roots count as the children of none.
+spec fn is_child(parents: [Int?], node: Int, parent: Int?) -> Bool {
+  0 <= node < parents.size and parents[node] == parent
 }
