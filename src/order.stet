@@ -1,7 +1,7 @@
 // Checks that parent links form a forest, and chooses the order in which the index keeps its nodes.
 // Nothing here recurses, since a tree may be a million nodes deep.
 
-part order_lemmas
+part order_lemmas, sizes_lemmas
 
 // The index stores node numbers in 32 bits, which halves its memory.
 pub const max_nodes = 0xffff_ffff
@@ -62,8 +62,14 @@ fn measure(parents: [Int?], edit subtrees: [Subtree]) -> List<u32> fails Invalid
 
   claim succeeds == is_forest(parents)
   claim if fails fault { is_first_fault(parents, fault) }
+  claim if succeeds {
+    result.size == parents.size and is_children_first(parents, result)
+  }
+
+  claim if succeeds { are_sizes(parents, subtrees) }
 
   for child, link in parents {
+    invariant every subtree in subtrees { subtree.size == 1 and subtree.largest_child_size == 0 }
     invariant every node, subtree in subtrees {
       subtree.unmeasured_children
         == range_list(0, child).count(other => is_child(parents, other, node))
@@ -84,12 +90,15 @@ fn measure(parents: [Int?], edit subtrees: [Subtree]) -> List<u32> fails Invalid
   }
 
   proof leaves_are_finished(parents, subtrees, finished)
+  proof sizes_start_at_one(parents, subtrees, finished[..0])
   var next = 0
   while next < finished.size {
     invariant is_progress(parents, subtrees, finished, next)
+    invariant are_sizes_so_far(parents, subtrees, finished[..next])
     decreases parents.size - next
 
     spec (earlier_subtrees, earlier_finished) = (subtrees, finished)
+    proof parent_is_waiting(parents, subtrees, finished, next)
     node = finished[next]
     next += 1
     if parents[node] is some(parent) {
@@ -109,6 +118,9 @@ fn measure(parents: [Int?], edit subtrees: [Subtree]) -> List<u32> fails Invalid
       finished,
       next - 1,
     )
+
+    prove finished[..next] == earlier_finished[..next - 1] + [node]
+    proof step_keeps_sizes(parents, earlier_subtrees, subtrees, earlier_finished[..next - 1], node)
   }
 
   // Whatever hangs from a cycle has been finished, so only the cycle's own nodes are still waiting.
@@ -117,6 +129,7 @@ fn measure(parents: [Int?], edit subtrees: [Subtree]) -> List<u32> fails Invalid
     fail :cycle(node)
   }
 
+  proof all_are_measured(parents, subtrees, finished)
   finished
 }
 
