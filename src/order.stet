@@ -1,7 +1,7 @@
 // Checks that parent links form a forest, and chooses the order in which the index keeps its nodes.
 // Nothing here recurses, since a tree may be a million nodes deep.
 
-part order_lemmas, sizes_lemmas
+part order_lemmas, sizes_lemmas, layout_lemmas
 
 // The index stores node numbers in 32 bits, which halves its memory.
 pub const max_nodes = 0xffff_ffff
@@ -27,6 +27,9 @@ type Subtree { size: u32 = 1, unmeasured_children: u32 = 0, largest_child_size: 
 pub fn largest_first(parents: [Int?]) -> List<u32> fails InvalidForest {
   claim succeeds == is_forest(parents)
   claim if fails fault { is_first_fault(parents, fault) }
+  claim if succeeds {
+    has_each_node_once(parents, result) and is_depth_first(parents, result)
+  }
 
   check_links(parents)
 
@@ -35,11 +38,28 @@ pub fn largest_first(parents: [Int?]) -> List<u32> fails InvalidForest {
 
   // Going down, each node's offset from its parent becomes its position in the whole order.
   var positions = offsets_from_parents(parents, subtrees), order = List.filled(parents.size, u32(0))
-  for node in reverse children_first {
+  spec offsets = positions
+  spec places = places_for(parents, subtrees, offsets)
+  proof places_are_depth_first(parents, subtrees, offsets, places)
+  for left, node in reverse children_first {
+    invariant positions.size == parents.size and order.size == parents.size
+    invariant every turn, other in children_first {
+      if turn < left {
+        positions[other] == offsets[other]
+      } else {
+        positions[other] == places[other] and order[places[other]] == other
+      }
+    }
+
+    proof parent_comes_later(parents, children_first, left)
+    prove if parents[node] is some(parent) { positions[parent] == places[parent] }
     if parents[node] is some(parent) { positions[node] += positions[parent] }
+    prove positions[node] == places[node]
     order[positions[node]] = node
   }
 
+  proof pigeonhole_in_range(children_first, node => Int(node), 0, parents.size)
+  proof places_give_order(parents, places, order)
   order
 }
 
@@ -139,15 +159,47 @@ type Room { reserved: u32, next_offset: u32 }
 
 // Returns how far after its parent each node comes, or for a root, how far from the start.
 fn offsets_from_parents(parents: [Int?], subtrees: [Subtree]) -> List<u32> {
+  proved require has_known_links(parents), are_sizes(parents, subtrees)
+
+  claim are_offsets(parents, subtrees, result)
+
   var rooms = subtrees.map(subtree => {
     Room { reserved: subtree.largest_child_size, next_offset: 1 + subtree.largest_child_size }
   })
 
   var room_for_roots = Room { reserved: 0, next_offset: 0 }
-  List.filled_by(parents.size, node => {
-    edit room = if parents[node] is some(parent) { rooms[parent] } else { room_for_roots }
-    room.place(subtrees[node].size)
-  })
+  var offsets = List<u32>()
+  offsets.reserve_exact(parents.size)
+  for node, link in parents {
+    invariant offsets.size == node and are_rooms(parents, subtrees, offsets, rooms, room_for_roots)
+
+    spec (earlier_rooms, earlier_room_for_roots) = (rooms, room_for_roots)
+    proof room_has_space(parents, subtrees, offsets, link, room_of(rooms, room_for_roots, link))
+    edit room = if link is some(parent) { rooms[parent] } else { room_for_roots }
+    offset = room.place(subtrees[node].size)
+
+    proof placing_keeps_room(
+      parents, subtrees, offsets, offset, none, earlier_room_for_roots, room_for_roots,
+    )
+    prove every parent in 0..parents.size {
+      is_room(parents, subtrees, offsets + [offset], parent, rooms[parent])
+    } by {
+      placing_keeps_room(
+        parents,
+        subtrees,
+        offsets,
+        offset,
+        parent,
+        earlier_rooms[parent],
+        rooms[parent],
+      )
+    }
+
+    offsets.push(offset)
+  }
+
+  proof full_rooms_give_offsets(parents, subtrees, offsets, rooms, room_for_roots)
+  offsets
 }
 
 // Finds room for a subtree, and returns its offset.
@@ -161,7 +213,7 @@ fn Room.place(edit self, size: u32) -> u32 {
   @next_offset - size
 }
 
-// The claims about refusals are written in these terms.
+// The claims above are written in these terms.
 
 pub spec fn is_forest(parents: [Int?]) -> Bool {
   has_known_links(parents) and every node in 0..parents.size { not is_on_cycle(parents, node) }
@@ -177,6 +229,26 @@ pub spec fn is_first_fault(parents: [Int?], fault: InvalidForest) -> Bool {
     :cycle(node) => has_known_links(parents)
       and is_on_cycle(parents, node)
       and every lower in 0..node { not is_on_cycle(parents, lower) }
+  }
+}
+
+pub spec fn has_each_node_once(parents: [Int?], order: [u32]) -> Bool {
+  order.size == parents.size
+    and order.all_distinct(node => node)
+    and (every node in order { node < parents.size })
+    and every node in 0..parents.size { is_listed(node, order) }
+}
+
+// A parent comes before its child, and nothing between them links to before that parent.
+pub spec fn is_depth_first(parents: [Int?], order: [u32]) -> Bool {
+  every at, child in order {
+    every top, parent in order {
+      if is_child(parents, child, Int(parent)) {
+        top < at and every other in top + 1..at {
+          any inner in top..other { is_child(parents, order[other], Int(order[inner])) }
+        }
+      }
+    }
   }
 }
 
