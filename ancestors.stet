@@ -36,6 +36,8 @@ fn is_undone_by(forward: [u32], back: [u32]) -> Bool {
 // Indexes the forest in which `parents[n]` is the parent of node n, or none if n is a root. A
 // parent may come before or after its children. This takes linear time.
 pub fn Forest.new(parents: [Int?]) -> Forest fails InvalidForest {
+  claim never panics
+  claim terminates
   claim succeeds == order.is_forest(parents)
   claim if fails fault { order.is_first_fault(parents, fault) }
   claim if succeeds { result.size() == parents.size }
@@ -47,16 +49,14 @@ pub fn Forest.new(parents: [Int?]) -> Forest fails InvalidForest {
   var positions = List.filled(nodes.size, u32(0))
   for at, node in nodes { positions[node] = u32(at) }
 
+  prove is_undone_by(nodes, positions)
+  prove is_undone_by(positions, nodes)
   var chains = Chains.new(nodes.size)
   for at, node in nodes {
     invariant chains.size() == at
-    invariant every done in 0..at {
-      nodes[done] < parents.size and match parents[nodes[done]] {
-        some(parent) =>
-          0 <= parent < positions.size and chains.parent(done) == Int(positions[parent])
-        none => chains.parent(done) is none
-      }
-    }
+    invariant has_links_so_far(chains, parents, nodes, positions)
+
+    proof parent_is_above_previous(parents, nodes, positions, chains)
 
     // allow(slow-guard): it takes O(log n) time, and with it no answer has to trust the order.
     chains.push(parents[node].map(parent => Int(positions[parent])))

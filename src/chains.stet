@@ -48,6 +48,7 @@ pub fn Chains.push(edit self, link: Int?) {
     subtree_is_a_run(self, link else 0, @size() - 1)
   }
 
+  proof depth_is_stored(self, link else 0)
   at = u32(@slots.size)
   slot = match link {
     none => Slot { top: at, exit: at, depth: 0 }
@@ -60,6 +61,9 @@ pub fn Chains.push(edit self, link: Int?) {
 
 // In a depth-first order, the next node is a root, or else its parent is at or above the last node.
 pub fn Chains.can_come_next(self, link: Int?) -> Bool {
+  claim result
+    == (link is none or (link is some(top) and 0 <= top < @size() and @is_above(top, @size() - 1)))
+
   parent = link else return true
   0 <= parent < @slots.size and @common_ancestor(parent, @slots.size - 1) == parent
 }
@@ -178,7 +182,7 @@ pub spec fn Chains.parent(self, at: Int) -> Int? { parent_in(@slots, at) }
 
 pub spec fn Chains.depth_of(self, at: Int) -> Int {
   decreases at
-  claim result >= 0
+  claim 0 <= result <= max(at, 0)
 
   if @parent(at) is some(parent) { @depth_of(parent) + 1 } else { 0 }
 }

@@ -84,6 +84,18 @@ proof fn subtree_is_a_run(chains: Chains, top: Int, bottom: Int) {
   }
 }
 
+pub proof fn run_is_a_subtree(chains: Chains, top: Int, bottom: Int) {
+  require top <= bottom
+  require every at in top + 1..=bottom { chains.parent(at) is some(parent) and parent >= top }
+
+  decreases bottom - top
+  claim chains.is_above(top, bottom)
+
+  if top < bottom and chains.parent(bottom) is some(parent) {
+    run_is_a_subtree(chains, top, parent)
+  }
+}
+
 pub proof fn fork_is_deepest(chains: Chains, at: Int, other: Int, top: Int) {
   decreases at
   claim (chains.is_above(top, at) and chains.is_above(top, other))

@@ -2,6 +2,40 @@
 
 part of ancestors
 
+// Whether an index that's being built has the links of the nodes that it holds.
+spec fn has_links_so_far(index: Chains, parents: [Int?], nodes: [u32], positions: [u32]) -> Bool {
+  index.size() <= nodes.size and every done in 0..index.size() {
+    nodes[done] < parents.size and match parents[nodes[done]] {
+      some(parent) => 0 <= parent < positions.size and index.parent(done) == Int(positions[parent])
+      none => index.parent(done) is none
+    }
+  }
+}
+
+// A depth-first order passes the test in `Chains.push`.
+proof fn parent_is_above_previous(parents: [Int?], nodes: [u32], positions: [u32], index: Chains) {
+  spec at = index.size()
+
+  require order.is_forest(parents),
+    order.has_each_node_once(parents, nodes),
+    order.is_depth_first(parents, nodes)
+  require positions.size == nodes.size, every i, node in nodes { positions[node] == i }
+  require every node, i in positions { i < nodes.size and nodes[i] == node }
+  require at < nodes.size, has_links_so_far(index, parents, nodes, positions)
+
+  claim if parents[nodes[at]] is some(parent) {
+    0 <= parent < positions.size
+      and positions[parent] < at
+      and index.is_above(positions[parent], at - 1)
+  }
+
+  if parents[nodes[at]] is some(parent) {
+    spec top = Int(positions[parent])
+    prove top < nodes.size and nodes[top] == parent
+    chains.run_is_a_subtree(index, top, at - 1)
+  }
+}
+
 proof fn above_is_transitive(forest: Forest, top: Int, middle: Int, bottom: Int) {
   decreases forest.rank(bottom)
   claim if forest.is_above(top, middle) and forest.is_above(middle, bottom) {
