@@ -49,7 +49,6 @@ pub fn Forest.new(parents: [Int?]) -> Forest fails InvalidForest {
   var positions = List.filled(nodes.size, u32(0))
   for at, node in nodes { positions[node] = u32(at) }
 
-  prove is_undone_by(nodes, positions)
   prove is_undone_by(positions, nodes)
   var chains = Chains.new(nodes.size)
   for at, node in nodes {

@@ -185,6 +185,8 @@ proof fn forks_are_closed(chains: Chains, chosen: [Int], kept: [Int], x: Int, y:
       and chosen.find_where(b => chains.is_above(y, b)) is some(j) {
     spec a = chosen[i]
     spec b = chosen[j]
+
+    // Move each of the two down to a chosen position.
     fork_from_below(chains, x, a, b)
     fork_from_below(chains, y, b, x)
     fork_is_symmetric(chains, x, b)

@@ -31,7 +31,6 @@ proof fn parent_is_above_previous(parents: [Int?], nodes: [u32], positions: [u32
 
   if parents[nodes[at]] is some(parent) {
     spec top = Int(positions[parent])
-    prove top < nodes.size and nodes[top] == parent
     chains.run_is_a_subtree(index, top, at - 1)
   }
 }
@@ -80,8 +79,6 @@ proof fn follow_one_more(forest: Forest, node: Int, steps: Int) {
 
 proof fn ancestor_is_shallower(forest: Forest, top: Int, node: Int) {
   claim if forest.is_strictly_above(top, node) { forest.depth_of(top) < forest.depth_of(node) }
-
-  follow_finds_ancestors(forest, node, forest.depth_of(node) - forest.depth_of(top), top)
 }
 
 proof fn fork_is_deepest(forest: Forest, a: Int, b: Int, top: Int) {
@@ -107,12 +104,6 @@ proof fn fork_from_above(forest: Forest, top: Int, node: Int, other: Int) {
   require if forest.fork_of(node, other) is some(fork) { forest.is_above(fork, top) }
 
   claim forest.fork_of(top, other) == forest.fork_of(node, other)
-
-  if forest.fork_of(node, other) is some(fork) { fork_is_deepest(forest, top, other, fork) }
-  if forest.fork_of(top, other) is some(fork) {
-    above_is_transitive(forest, fork, top, node)
-    fork_is_deepest(forest, node, other, fork)
-  }
 }
 
 proof fn related_is_transitive(forest: Forest, a: Int, b: Int, c: Int) {
@@ -122,18 +113,9 @@ proof fn related_is_transitive(forest: Forest, a: Int, b: Int, c: Int) {
 
   if forest.fork_of(a, b) is some(ab) {
     fork_is_deepest(forest, a, c, ab)
-    fork_is_deepest(forest, b, c, ab)
-    if forest.fork_of(a, c) is some(ac) {
-      ancestors_are_in_line(forest, ab, ac, a)
-      fork_is_deepest(forest, a, b, ac)
-      fork_is_deepest(forest, b, c, ac)
-    }
+    if forest.fork_of(a, c) is some(ac) { ancestors_are_in_line(forest, ab, ac, a) }
 
-    if forest.fork_of(b, c) is some(bc) {
-      ancestors_are_in_line(forest, ab, bc, b)
-      fork_is_deepest(forest, a, b, bc)
-      fork_is_deepest(forest, a, c, bc)
-    }
+    if forest.fork_of(b, c) is some(bc) { ancestors_are_in_line(forest, ab, bc, b) }
   }
 }
 

@@ -66,24 +66,6 @@ spec fn are_rooms(
     and every parent, room in rooms { is_room(parents, subtrees, offsets, parent, room) }
 }
 
-spec fn room_of(rooms: [Room], for_roots: Room, parent: Int?) -> Room {
-  if parent is some(node) and 0 <= node < rooms.size { rooms[node] } else { for_roots }
-}
-
-proof fn room_has_space(
-  parents: [Int?],
-  subtrees: [Subtree],
-  offsets: [u32],
-  parent: Int?,
-  room: Room,
-) {
-  spec size = size_of(subtrees, offsets.size)
-
-  require is_room(parents, subtrees, offsets, parent, room), is_child(parents, offsets.size, parent)
-
-  claim size == room.reserved or room.next_offset + size <= size_of(subtrees, parent)
-}
-
 proof fn placing_keeps_room(
   parents: [Int?],
   subtrees: [Subtree],
@@ -120,12 +102,6 @@ proof fn full_rooms_give_offsets(
   require are_rooms(parents, subtrees, offsets, rooms, for_roots)
 
   claim are_offsets(parents, subtrees, offsets)
-
-  prove every child, parent in parents {
-    is_placed(parents, subtrees, offsets, child, first_offset(parent), size_of(subtrees, parent))
-  } by {
-    prove is_room(parents, subtrees, offsets, parent, room_of(rooms, for_roots, parent))
-  }
 }
 
 // A node's place in the order is the sum of the offsets on the way down to it.
@@ -236,13 +212,10 @@ proof fn places_are_depth_first(
   claim are_sums_of_offsets(parents, offsets, places)
   claim places.all_distinct(place => place) and are_depth_first_places(parents, places)
 
-  unfold places_for(parents, subtrees, offsets)
-  prove every node in 0..parents.size { size_of(subtrees, node) > 0 }
   prove every node in 0..parents.size { places[node] < parents.size } by {
     run_is_in_range(parents, subtrees, offsets, node)
   }
 
-  prove are_sums_of_offsets(parents, offsets, places)
   prove every top in 0..parents.size {
     every node in 0..parents.size {
       if node != top and places[top] <= places[node] < places[top] + size_of(subtrees, top) {
@@ -252,8 +225,6 @@ proof fn places_are_depth_first(
   } by {
     run_is_closed(parents, subtrees, offsets, places, top, node)
   }
-
-  unfold are_depth_first_places(parents, places)
 }
 
 proof fn parent_comes_later(parents: [Int?], nodes: [u32], at: Int) {
@@ -276,5 +247,4 @@ proof fn places_give_order(parents: [Int?], places: [Int], order: [u32]) {
 
   pigeonhole_in_range(places, place => place, 0, parents.size)
   prove every at, node in order { node < parents.size and places[node] == at }
-  unfold are_depth_first_places(parents, places)
 }

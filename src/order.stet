@@ -42,7 +42,6 @@ pub fn largest_first(parents: [Int?]) -> List<u32> fails InvalidForest {
   spec places = places_for(parents, subtrees, offsets)
   proof places_are_depth_first(parents, subtrees, offsets, places)
   for left, node in reverse children_first {
-    invariant positions.size == parents.size and order.size == parents.size
     invariant every turn, other in children_first {
       if turn < left {
         positions[other] == offsets[other]
@@ -52,9 +51,7 @@ pub fn largest_first(parents: [Int?]) -> List<u32> fails InvalidForest {
     }
 
     proof parent_comes_later(parents, children_first, left)
-    prove if parents[node] is some(parent) { positions[parent] == places[parent] }
     if parents[node] is some(parent) { positions[node] += positions[parent] }
-    prove positions[node] == places[node]
     order[positions[node]] = node
   }
 
@@ -89,7 +86,6 @@ fn measure(parents: [Int?], edit subtrees: [Subtree]) -> List<u32> fails Invalid
   claim if succeeds { are_sizes(parents, subtrees) }
 
   for child, link in parents {
-    invariant every subtree in subtrees { subtree.size == 1 and subtree.largest_child_size == 0 }
     invariant every node, subtree in subtrees {
       subtree.unmeasured_children
         == range_list(0, child).count(other => is_child(parents, other, node))
@@ -113,7 +109,10 @@ fn measure(parents: [Int?], edit subtrees: [Subtree]) -> List<u32> fails Invalid
   proof sizes_start_at_one(parents, subtrees, finished[..0])
   var next = 0
   while next < finished.size {
+    // A node is finished once all of its children have been added to it.
     invariant is_progress(parents, subtrees, finished, next)
+
+    // Its size counts just itself and the children that have been added.
     invariant are_sizes_so_far(parents, subtrees, finished[..next])
     decreases parents.size - next
 
@@ -139,7 +138,6 @@ fn measure(parents: [Int?], edit subtrees: [Subtree]) -> List<u32> fails Invalid
       next - 1,
     )
 
-    prove finished[..next] == earlier_finished[..next - 1] + [node]
     proof step_keeps_sizes(parents, earlier_subtrees, subtrees, earlier_finished[..next - 1], node)
   }
 
@@ -174,7 +172,6 @@ fn offsets_from_parents(parents: [Int?], subtrees: [Subtree]) -> List<u32> {
     invariant offsets.size == node and are_rooms(parents, subtrees, offsets, rooms, room_for_roots)
 
     spec (earlier_rooms, earlier_room_for_roots) = (rooms, room_for_roots)
-    proof room_has_space(parents, subtrees, offsets, link, room_of(rooms, room_for_roots, link))
     edit room = if link is some(parent) { rooms[parent] } else { room_for_roots }
     offset = room.place(subtrees[node].size)
 

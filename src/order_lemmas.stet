@@ -66,8 +66,6 @@ proof fn leaves_are_finished(parents: [Int?], subtrees: [Subtree], leaves: [u32]
   } by {
     none_are_unmeasured(parents, leaves[..0], leaf)
   }
-
-  unfold is_progress(parents, subtrees, leaves, 0)
 }
 
 proof fn one_more_is_measured(parents: [Int?], finished: [u32], next: Int, node: Int) {
@@ -121,12 +119,7 @@ proof fn step_keeps_progress(
     is_listed(node, new_finished) == (subtree.unmeasured_children == 0)
   }
 
-  prove is_children_first(parents, new_finished) by {
-    none_are_unmeasured(parents, finished[..next + 1], parent_of(parents, finished[next]) else 0)
-  }
-
   pigeonhole_in_range(new_finished, node => Int(node), 0, parents.size)
-  unfold is_progress(parents, new_subtrees, new_finished, next + 1)
 }
 
 proof fn descendant_comes_first(parents: [Int?], nodes: [u32], at: Int, node: Int, steps: Int) {
@@ -168,18 +161,6 @@ spec fn descend(parents: [Int?], finished: [u32], node: Int, steps: Int) -> Int 
     else node
 }
 
-proof fn follow_in_two_parts(parents: [Int?], node: Int, first: Int, total: Int) {
-  require 0 <= first <= total
-
-  claim if follow(parents, node, first) is some(middle) {
-    follow(parents, node, total) == follow(parents, middle, total - first)
-  }
-
-  if first > 0 and parent_of(parents, node) is some(parent) {
-    follow_in_two_parts(parents, parent, first - 1, total - 1)
-  }
-}
-
 // A descent that never ends has to repeat a node, and so has gone round a cycle.
 proof fn stuck_node_is_on_cycle(parents: [Int?], finished: [u32], node: Int) {
   require is_stuck(parents, finished), 0 <= node < parents.size, not is_listed(node, finished)
@@ -191,9 +172,6 @@ proof fn stuck_node_is_on_cycle(parents: [Int?], finished: [u32], node: Int) {
       every near in 0..far {
         descend(parents, finished, node, near) != descend(parents, finished, node, far)
       }
-    } by {
-      follow_in_two_parts(parents, descend(parents, finished, node, far), near, far)
-      prove follow(parents, node, far - near) != node
     }
 
     pigeonhole_in_range(
@@ -210,15 +188,6 @@ proof fn only_cycles_wait(parents: [Int?], subtrees: [Subtree], finished: [u32])
 
   claim every node, subtree in subtrees {
     (subtree.unmeasured_children > 0) == is_on_cycle(parents, node)
-  }
-
-  unfold is_progress(parents, subtrees, finished, finished.size)
-  prove every node in 0..parents.size {
-    is_listed(node, finished) or any child in 0..parents.size {
-      is_child(parents, child, node) and not is_listed(child, finished)
-    }
-  } by {
-    none_are_unmeasured(parents, finished, node)
   }
 
   prove every node in 0..parents.size {

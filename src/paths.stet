@@ -142,7 +142,6 @@ pub fn Forest.overlap(self, first: (Int, Int), second: (Int, Int)) -> Overlap fa
   (some(near_c), some(near_d)) =
     (@meeting_point(a, b, c), @meeting_point(a, b, d)) else return :unrelated
 
-  prove @is_meeting_point(a, b, c, near_c) and @is_meeting_point(a, b, d, near_d)
   prove every node: Int {
     (@is_on_path(a, b, node) and @is_on_path(c, d, node))
       == (@is_on_path(c, d, near_c) and @is_on_path(near_c, near_d, node))

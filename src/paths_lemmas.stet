@@ -87,7 +87,6 @@ proof fn paths_meet_at_lowest_fork(forest: Forest, a: Int, b: Int, c: Int, node:
   if forest.lowest_fork(a, b, c) is some(lowest) {
     lowest_fork_is_median(forest, a, b, c, lowest)
     on_path_is_between(forest, a, b, node)
-    on_path_is_between(forest, b, c, node)
     on_path_is_between(forest, a, c, node)
     if forest.is_meeting_point(a, b, c, node) {
       prove forest.is_above(node, lowest) and forest.is_above(lowest, node)
@@ -95,20 +94,11 @@ proof fn paths_meet_at_lowest_fork(forest: Forest, a: Int, b: Int, c: Int, node:
   }
 }
 
-proof fn end_is_on_path(forest: Forest, from: Int, to: Int) {
-  require forest.has(from), forest.has(to)
-
-  claim forest.is_on_path(from, to, to) == forest.is_related(from, to)
-}
-
 proof fn node_on_path_meets_its_ends(forest: Forest, from: Int, to: Int, node: Int) {
   claim if forest.has(from) and forest.has(to) and forest.is_on_path(from, to, node) {
     forest.is_meeting_point(from, to, node, node)
   } by {
     fork_is_deepest(forest, from, node, forest.fork_of(from, to) else 0)
-    fork_is_deepest(forest, to, node, forest.fork_of(from, to) else 0)
-    end_is_on_path(forest, from, node)
-    end_is_on_path(forest, to, node)
   }
 }
 
@@ -129,12 +119,11 @@ proof fn shared_part(
   claim (forest.is_on_path(a, b, node) and forest.is_on_path(c, d, node))
     == (forest.is_on_path(c, d, near_c) and forest.is_on_path(near_c, near_d, node))
 
-  prove forest.has(near_c) and forest.has(near_d)
-  prove forest.is_related(c, d) by { related_is_transitive(forest, a, c, d) }
   prove forest.is_related(near_c, near_d) by {
     fork_is_deepest(forest, near_c, near_d, forest.fork_of(a, b) else 0)
   }
 
+  // Each meeting point has the ancestors that most of its three nodes have.
   prove forest.is_median(a, b, c, near_c) and forest.is_median(a, b, d, near_d) by {
     paths_meet_at_lowest_fork(forest, a, b, c, near_c)
     paths_meet_at_lowest_fork(forest, a, b, d, near_d)
@@ -145,10 +134,11 @@ proof fn shared_part(
   prove (forest.is_between(a, b, node) and forest.is_between(c, d, node))
     == (forest.is_between(c, d, near_c) and forest.is_between(near_c, near_d, node))
 
+  // That is the claim, once each of its four paths is put in the same terms.
+  on_path_is_between(forest, near_c, near_d, node)
   on_path_is_between(forest, a, b, node)
   on_path_is_between(forest, c, d, node)
   on_path_is_between(forest, c, d, near_c)
-  on_path_is_between(forest, near_c, near_d, node)
 }
 
 proof fn fork_with_node_on_path(forest: Forest, from: Int, to: Int, node: Int) {
@@ -157,12 +147,7 @@ proof fn fork_with_node_on_path(forest: Forest, from: Int, to: Int, node: Int) {
   claim forest.fork_of(from, node)
     == if forest.is_above(node, from) { node } else { forest.fork_of(from, to) }
 
-  fork_is_symmetric(forest, from, node)
-  fork_is_deepest(forest, from, node, forest.fork_of(from, to) else 0)
-  if forest.fork_of(from, node) is some(fork) {
-    above_is_transitive(forest, fork, node, to)
-    fork_is_deepest(forest, from, to, fork)
-  }
+  if forest.fork_of(from, node) is some(fork) { above_is_transitive(forest, fork, node, to) }
 }
 
 proof fn one_is_reached_first(forest: Forest, from: Int, to: Int, a: Int, b: Int) {
@@ -172,7 +157,6 @@ proof fn one_is_reached_first(forest: Forest, from: Int, to: Int, a: Int, b: Int
   claim forest.is_on_path(from, b, a) or forest.is_on_path(from, a, b)
 
   fork_with_node_on_path(forest, from, to, a)
-  fork_with_node_on_path(forest, from, to, b)
   ancestors_are_in_line(forest, a, b, from)
   ancestors_are_in_line(forest, a, b, to)
 }
@@ -193,9 +177,7 @@ proof fn steps_are_distances(forest: Forest, from: Int, to: Int, steps: Int, nod
 
   if forest.fork_of(from, to) is some(top) and forest.distance_of(from, to) is some(length) {
     follow_finds_ancestors(forest, from, steps, node)
-    follow_finds_ancestors(forest, to, length - steps, node)
     ancestors_are_in_line(forest, top, node, from)
-    ancestors_are_in_line(forest, top, node, to)
     ancestor_is_shallower(forest, top, node)
     ancestor_is_shallower(forest, node, top)
     fork_is_deepest(forest, from, to, node)
@@ -210,9 +192,6 @@ proof fn climbs_meet(forest: Forest, from: Int, to: Int, top: Int) {
   claim forest.follow(from, forest.depth_of(from) - forest.depth_of(top)) == top
   claim forest.follow(to, forest.depth_of(to) - forest.depth_of(top)) == top
   claim forest.depth_of(top) <= min(forest.depth_of(from), forest.depth_of(to))
-
-  follow_finds_ancestors(forest, from, forest.depth_of(from) - forest.depth_of(top), top)
-  follow_finds_ancestors(forest, to, forest.depth_of(to) - forest.depth_of(top), top)
 }
 
 proof fn steps_are_adjacent(forest: Forest, from: Int, to: Int, steps: Int) {
@@ -226,6 +205,8 @@ proof fn steps_are_adjacent(forest: Forest, from: Int, to: Int, steps: Int) {
   if forest.fork_of(from, to) is some(top) and forest.distance_of(from, to) is some(length) {
     climbs_meet(forest, from, to, top)
     follow_one_more(forest, from, steps - 1)
+
+    // Past the fork, a step is one of the climb from `to`, taken backward.
     follow_one_more(forest, to, length - steps)
   }
 }

@@ -81,11 +81,6 @@ proof fn sizes_start_at_one(parents: [Int?], subtrees: [Subtree], measured: [u32
 
   spec nodes = range_list(0, parents.size)
   sum_bounds(nodes, node => held_by(parents, subtrees, measured, node), 1, 1)
-  prove every node in 0..parents.size { is_size_so_far(parents, subtrees, measured, node) } by {
-    sum_bounds(nodes, child => added_to(parents, subtrees, measured, node, child), 0, 0)
-  }
-
-  unfold are_sizes_so_far(parents, subtrees, measured)
 }
 
 proof fn node_gives_up_size(parents: [Int?], subtrees: [Subtree], measured: [u32], node: u32) {
@@ -127,8 +122,6 @@ proof fn parent_is_waiting(parents: [Int?], subtrees: [Subtree], finished: [u32]
   }
 
   spec node = finished[next]
-  unfold is_progress(parents, subtrees, finished, next)
-  unfold are_sizes_so_far(parents, subtrees, finished[..next])
   if parents[node] is some(parent) {
     one_more_is_measured(parents, finished, next, parent)
     node_gives_up_size(parents, subtrees, finished[..next], node)
@@ -202,13 +195,8 @@ proof fn all_are_measured(parents: [Int?], subtrees: [Subtree], finished: [u32])
   claim are_sizes(parents, subtrees)
 
   spec nodes = range_list(0, parents.size)
-  unfold is_progress(parents, subtrees, finished, finished.size)
-  unfold are_sizes_so_far(parents, subtrees, finished)
   prove every node in 0..parents.size { is_listed(node, finished) }
   pigeonhole(nodes, node => node, finished.map(node => Int(node)))
-  prove size_of_children(parents, subtrees, none, 0) == parents.size by {
-    size_of_children_is_a_sum(parents, subtrees, none, 0)
-  }
 
   prove every node, subtree in subtrees {
     subtree.size == 1 + size_of_children(parents, subtrees, node, 0)

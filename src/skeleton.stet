@@ -93,6 +93,8 @@ pub fn Forest.skeleton_with<Summary: Owned, E>(
   members.reserve_exact(plain.size)
   for i, member in plain {
     invariant members.size == i
+
+    // Only the summaries change.
     invariant every j in 0..i { has_same_shape(members[j], plain[j]) }
 
     proof edge_is_a_stretch(self, plain, i)

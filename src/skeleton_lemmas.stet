@@ -37,8 +37,6 @@ proof fn edge_is_a_stretch(forest: Forest, members: [Member<()>], i: Int) {
   claim if members[i].edge is some(edge) {
     forest.has(members[i].node) and forest.is_strictly_above(edge.parent, members[i].node)
   }
-
-  unfold forest.is_matched_by(members)
 }
 
 proof fn members_form_skeleton(
@@ -193,13 +191,11 @@ proof fn edge_keeps_fork<Summary: Owned>(
   }
 
   spec nodes = members.map(member => member.node)
-  prove nodes.has(lower.node) and nodes.has(upper.node)
   prove forest.has(lower.node) and forest.has(upper.node) and forest.has_true_edge(lower, members)
   if forest.is_above(lower.node, upper.node) {
     ancestor_has_fewer_above(forest, nodes, lower.node, upper.node)
   }
 
-  prove not forest.is_above(lower.node, upper.node)
   prove if forest.fork_of(lower.node, upper.node) is some(fork) { is_member(fork, members) }
   if lower.edge is some(edge) {
     fork_from_above(forest, edge.parent, lower.node, upper.node)
@@ -230,15 +226,4 @@ proof fn summaries_keep_shape<Summary: Owned>(
 
   prove members.map(member => member.node) == plain.map(member => member.node)
   prove every node: Int { is_member(node, members) == is_member(node, plain) }
-  prove forest.are_members_for(members, chosen) by {
-    unfold forest.are_members_for(plain, chosen)
-    unfold forest.are_members_for(members, chosen)
-  }
-
-  unfold forest.is_matched_by(plain)
-  prove every i in 0..plain.size { forest.has_true_edge(members[i], members) } by {
-    prove forest.has_true_edge(plain[i], plain)
-  }
-
-  unfold forest.is_matched_by(members)
 }
