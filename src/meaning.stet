@@ -182,6 +182,12 @@ spec fn Forest.has_true_edge<Summary: Owned>(
     }
 }
 
+// This is true of whatever `summarize` returns. It isn't a claim on the type, since a program with
+// claims of its own would then have to prove it again for each type of summary that it uses.
+pub spec fn SummarizedForest.is_valid(self) -> Bool {
+  @hops.ways_up.size == @forest.size() and @hops.are_true(@forest)
+}
+
 // The value that `summarize` was given for the edge above a node, or none for a root.
 pub spec fn SummarizedForest.value(self, node: Int) -> Summary? { @hops.value(@forest.rank(node)) }
 

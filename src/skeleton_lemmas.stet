@@ -226,4 +226,20 @@ proof fn summaries_keep_shape<Summary: Owned>(
 
   prove members.map(member => member.node) == plain.map(member => member.node)
   prove every node: Int { is_member(node, members) == is_member(node, plain) }
+
+  // A user's program may prove this again for its own types, so the steps are spelled out.
+  prove forest.are_members_for(members, chosen) by {
+    unfold forest.are_members_for(plain, chosen)
+    unfold forest.are_members_for(members, chosen)
+  }
+
+  // An edge is true or not by its parent and its length alone.
+  prove forest.is_matched_by(members) by {
+    unfold forest.is_matched_by(plain)
+    prove every i in 0..plain.size { forest.has_true_edge(members[i], members) } by {
+      prove forest.has_true_edge(plain[i], plain)
+    }
+
+    unfold forest.is_matched_by(members)
+  }
 }

@@ -8,7 +8,6 @@ pub type SummarizedForest<Summary: Owned + Copy> {
   pub readonly forest: Forest,
   hops: Hops<Summary>,
 }
-  claim @hops.ways_up.size == @forest.size() and @hops.are_true(@forest)
 
 type Hops<Summary: Owned + Copy> {
   combiner: Combiner<Summary>,
@@ -45,7 +44,7 @@ pub fn Forest.summarize<Summary: Owned + Copy, E>(
   take combine: fn(Summary, Summary) -> Summary,
 ) -> SummarizedForest<Summary> fails E {
   claim if succeeds {
-    identical(result.forest, self) and identical(result.combine(), combine)
+    result.is_valid() and identical(result.forest, self) and identical(result.combine(), combine)
   }
 
   claim if succeeds {
@@ -98,7 +97,7 @@ fn Hops.shortcut_from(self, edge: Hop<Summary>, chains: Chains) -> Hop<Summary> 
 pub fn SummarizedForest.stretch(self, top: Int, bottom: Int) -> Summary?
     fails UnknownNode | NotAnAncestor {
   claim succeeds == (@forest.has(bottom) and @forest.is_above(top, bottom))
-  claim if succeeds {
+  claim if succeeds and @is_valid() {
     if result is some(summary) { @summarizes(summary, top, bottom) } else { top == bottom }
   }
 
@@ -111,7 +110,7 @@ pub fn SummarizedForest.stretch(self, top: Int, bottom: Int) -> Summary?
 pub fn SummarizedForest.skeleton(self, chosen: [Int]) -> Skeleton<Summary> fails UnknownNode {
   claim succeeds == every node in chosen { @forest.has(node) }
   claim if succeeds { @forest.is_skeleton_of(result, chosen) }
-  claim if succeeds {
+  claim if succeeds and @is_valid() {
     every member in result.members {
       if member.edge is some(edge) { @summarizes(edge.summary, edge.parent, member.node) }
     }
@@ -124,7 +123,7 @@ pub fn SummarizedForest.skeleton(self, chosen: [Int]) -> Skeleton<Summary> fails
 
 // Takes positions, of which `top` has to be strictly above `bottom`.
 fn SummarizedForest.summary_between(self, top: Int, bottom: Int) -> Summary {
-  spec is_stretch = top != bottom and @forest.chains.is_above(top, bottom)
+  spec is_stretch = @is_valid() and top != bottom and @forest.chains.is_above(top, bottom)
 
   claim if is_stretch { @hops.summarizes_between(@forest, result, top, bottom) }
 
@@ -137,6 +136,8 @@ fn SummarizedForest.summary_between(self, top: Int, bottom: Int) -> Summary {
     }
 
     hop = @hops.longest(at, top)
+    if hop.top >= at { panic("a hop leads upward") }
+
     spec lower = summary
     summary = @hops.combiner.join(hop.summary, summary)
     proof stretches_join(@forest, @hops, hop.summary, lower, summary, hop.top, at, bottom)

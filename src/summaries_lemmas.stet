@@ -112,6 +112,7 @@ proof fn new_hops_are_true<Summary: Owned + Copy>(
 
   // Both of an earlier position's hops stay true.
   prove every done in 0..at { hops.are_true_at(forest, done) } by {
+    prove before.are_true_at(forest, done)
     if before.ways_up[done] is some(WaysUp { edge, shortcut }) {
       summary_stays_true(
         forest,
@@ -132,13 +133,19 @@ proof fn new_hops_are_true<Summary: Owned + Copy>(
     }
   }
 
+  // A new shortcut is the new edge, or joins two earlier shortcuts to it.
   if hops.ways_up[at] is some(WaysUp { edge, shortcut }) {
+    prove hops.summarizes_between(forest, edge.summary, edge.top, at)
     if not identical(shortcut, edge)
         and before.ways_up.get(edge.top) is some(some(WaysUp { shortcut: near, .. }))
         and before.ways_up.get(near.top) is some(some(WaysUp { shortcut: far, .. })) {
+      prove hops.are_true_at(forest, edge.top) and hops.are_true_at(forest, near.top)
       spec both = hops.combiner.join(far.summary, near.summary)
       stretches_join(forest, hops, far.summary, near.summary, both, far.top, near.top, edge.top)
       stretches_join(forest, hops, both, edge.summary, shortcut.summary, far.top, edge.top, at)
     }
   }
+
+  // So the new position's hops are true too.
+  prove hops.are_true_at(forest, at)
 }
