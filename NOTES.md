@@ -9,10 +9,11 @@
 1. The common ancestor that I'm given is above both of my nodes, and no deeper node is.
 2. Every answer about an ancestor or a path is the one that I'd get by following my parent links by hand.
 3. Nodes in separate trees are reported as unrelated, and nodes in one tree never are.
-4. A skeleton holds exactly my chosen nodes and their pairwise deepest common ancestors, so it's under twice the size of my choice.
+4. A skeleton holds exactly my chosen nodes and their pairwise deepest common ancestors, so it's under twice the size of my choice, even if repeats aren't counted.
 5. Ancestry and distances in a skeleton match the original.
 6. An edge's summary covers the stretch that it replaces: each edge once, in order, and nothing else.
 7. Parent links that aren't a forest, or a node that doesn't exist, are refused and never get an answer.
+8. A valid forest is accepted, and a question about its nodes always gets an answer.
 
 ## Other rules
 - If a list of parents has several faults, an unknown parent is reported before a cycle, and the lowest-numbered node with that fault is named.

@@ -89,22 +89,43 @@ These times are from [bench/main.stet](bench/main.stet), for a million nodes in 
 | A skeleton of 50 nodes, with summaries | 10 to 40 µs |
 
 ## What's proved, and what's tested
-**Proved** for every forest, in terms of following the given parent links one at a time. The proofs cover the calls that return, so they don't rule out a panic.
-- The index keeps exactly the links that it was given, so it never accepts a cycle or a parent that doesn't exist.
-- `common_ancestor` is above both nodes, and no deeper node is. It's none exactly when they share no ancestor.
-- `parent`, `depth`, `root`, `ancestor`, `ancestor_at_depth`, `is_ancestor`, `are_related` and `distance` on a `Forest` give the answers that the links do.
-- A skeleton holds exactly the chosen nodes and their pairwise deepest common ancestors, once each, and marks just the chosen ones. Unless the list of chosen nodes is empty, the skeleton is under twice as long.
+**Proved** for every forest, in terms of following the given parent links one at a time. [src/meaning.stet](src/meaning.stet) defines those terms.
+
+Building the index:
+- `Forest(parents)` accepts every valid forest within the size limit, and keeps exactly the links that it was given.
+- It refuses everything else, and names a real fault: too many nodes, the lowest node with an unknown parent, or if there's none, the lowest node on a cycle.
+
+Questions to a `Forest`:
+- `common_ancestor` and `common_ancestor_of_all` are above all of their nodes, and no deeper node is. They're none exactly when the nodes share no ancestor, or the list is empty.
+- `parent`, `depth`, `root`, `ancestor`, `ancestor_at_depth`, `is_ancestor`, `are_related` and `distance` give the answers that the links do.
+- `path` walks along the links from one end to the other, and visits no node twice. It's none exactly when the ends are unrelated. `path_has` is true of just the nodes on the way, and `node_on_path` gives the one at that distance from the start.
+- `meeting_point` is the one node on all three paths. It's none exactly when the three nodes aren't in one tree.
+- `overlap` has exactly the nodes that are on both paths, in the first one's direction. It's `:unrelated` exactly when the four ends aren't in one tree.
+- A question fails if one of its nodes doesn't exist. Apart from `skeleton_with`, which passes on your closure's failure, it fails for no other reason.
+
+Skeletons:
+- A skeleton holds exactly the chosen nodes and their pairwise deepest common ancestors, once each, and marks just the chosen ones. Unless nothing was chosen, it has under twice as many members as there are *different* chosen nodes.
 - A member's edge leads to the nearest member above it in the forest, and its length is the distance between them. A member has no edge only if none is above it.
-- A question to a `Forest` fails if one of its nodes doesn't exist. Apart from `skeleton_with`, which passes on your closure's failure, it fails for no other reason.
+- Members are listed depth first, and a member's level is the number of members above it.
+- A skeleton's own `common_ancestor`, `is_ancestor` and `distance` give the forest's answers. They and `member` fail for just the nodes that it didn't keep. `member` and `index_of` find the right member.
 
-The skeleton's code is generic. Its proofs are checked for `Forest.skeleton` and for a `SummarizedForest` of Ints, and not for other summary types or closures.
+Summaries:
+- A summary from `stretch`, or on an edge of a `SummarizedForest`'s skeleton, combines the values of that stretch's edges: each once, in order, and nothing else. The proof allows any grouping, and nothing checks that your `combine` is associative.
+- `stretch` fails unless its first node is at or above its second, and for no other reason.
+- Those values are what `value_of` returns, and `skeleton_with` gives each edge what your closure returns for its two ends. This covers closures that have no side effects.
 
-**Checked each time an index is built:** that the order it chose for the nodes is depth first, and has each node once. The proofs rely on this check, which would panic.
+Panics:
+- `Forest(parents)`, the questions above, `Forest.skeleton` and a skeleton's methods always finish, and never panic, unless memory runs out.
+- Your own functions may panic, as a sum does if it overflows. So for `summarize` and a `SummarizedForest`'s methods, that's [proved](proved.stet) with one `combine` that can't, a minimum. It isn't claimed of `skeleton_with`.
+
+**Where the proofs stop.** Skeletons and summaries are generic. Their proofs are checked for plain skeletons, for summaries that are Ints or u32s, and for the closures in this repository. To prove them for your own, put a claim on a function of yours that calls the package.
+
+**Checked each time an index is built,** as well as proved: that the order it chose for the nodes is depth first, and has each node once.
 
 **Only tested:**
-- That every valid forest is accepted without a panic, and that a refusal names the right fault.
-- The answers of `common_ancestor_of_all`, `path`, `node_on_path`, `path_has`, `meeting_point` and `overlap`.
-- That a summary covers each edge of its stretch once, in order.
-- A skeleton's order, its levels and its own methods, and that it's under twice the size of the choice when repeats aren't counted.
+- The order of a skeleton's trees, and of the branches under a node.
+- Which nodes an `UnknownNode` or a `NotAnAncestor` names, and the wording of each failure.
+- That `value_of` is called once for each edge, and that its failure is passed on.
+- That a long stretch takes few calls of `combine`. The other times under Speed are only measured.
 
-The tests compare the package with a [plain model](tests/model.stet), on random forests of each shape and, apart from summaries and groups, on every forest of up to four nodes. [A script](test/million_nodes.stet) checks common ancestors, paths, skeletons and summaries on a million nodes.
+The tests also compare the package with a [plain model](tests/model.stet), on random forests of each shape, with groups and choices of dozens of nodes, and apart from summaries and groups, on every forest of up to four nodes. [A script](test/million_nodes.stet) checks common ancestors, paths, skeletons and summaries on a million nodes.
