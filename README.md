@@ -89,7 +89,7 @@ These times are from [bench/main.stet](bench/main.stet), for a million nodes in 
 | A skeleton of 50 nodes, with summaries | 10 to 40 µs |
 
 ## What's proved, and what's tested
-**Proved** for every forest, in terms of following the given parent links one at a time. [src/meaning.stet](src/meaning.stet) defines those terms.
+**Proved** for every forest, in terms of following the given parent links one at a time. [src/meaning.stet](src/meaning.stet) defines those terms, and [src/order.stet](src/order.stet) says what a valid forest is.
 
 Building the index:
 - `Forest(parents)` accepts every valid forest within the size limit, and keeps exactly the links that it was given.
@@ -118,7 +118,7 @@ Panics:
 - `Forest(parents)`, the questions above, `Forest.skeleton` and a skeleton's methods always finish, and never panic, unless memory runs out.
 - Your own functions may panic, as a sum does if it overflows. So for `summarize` and a `SummarizedForest`'s methods, that's [proved](proved.stet) with one `combine` that can't, a minimum. It isn't claimed of `skeleton_with`.
 
-**Where the proofs stop.** Skeletons and summaries are generic. Their proofs are checked for plain skeletons, for summaries that are Ints or u32s, and for the closures in this repository. To prove them for your own, put a claim on a function of yours that calls the package.
+**Where the proofs stop.** Skeletons and summaries are generic. Their proofs are checked for plain skeletons, for summaries that are Ints or u32s, and for the closures in this repository. A skeleton's own methods never read a summary, and are only checked for plain skeletons. To prove them for your own, put a claim on a function of yours that calls the package.
 
 **Checked each time an index is built,** as well as proved: that the order it chose for the nodes is depth first, and has each node once.
 

@@ -18,7 +18,11 @@ type Hops<Summary: Owned + Copy> {
 // returns, but can't ask that of a stored function.
 type Combiner<Summary: Owned + Copy> { combine: fn(Summary, Summary) -> Summary }
 
-fn Combiner.join(self, upper: Summary, lower: Summary) -> Summary { @combine(upper, lower) }
+fn Combiner.join(self, upper: Summary, lower: Summary) -> Summary {
+  claim identical(result, @combine(upper, lower))
+
+  @combine(upper, lower)
+}
 
 // A climb leaves a node either by its own edge or by its one shortcut. The shortcuts are
 // skew-binary jump pointers: down from a root, their lengths go 1, 1, 3, 1, 1, 3, 7 and so on.
