@@ -197,6 +197,8 @@ pub fn Forest.distance(self, a: Int, b: Int) -> Int? fails UnknownNode {
 
 // Each node number that a caller gives us is checked here.
 fn Forest.position(self, node: Int) -> Int fails UnknownNode {
+  claim if fails fault { fault.node == node }
+
   Int(@positions.get(node) else fail UnknownNode { node })
 }
 

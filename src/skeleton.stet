@@ -159,6 +159,7 @@ pub fn Skeleton.member(self, node: Int) -> read Member<Summary> fails UnknownNod
   claim never panics
   claim terminates
   claim succeeds == @has(node)
+  claim if fails fault { fault.node == node }
   claim if succeeds {
     result.node == node and any member in @members { identical(result, member) }
   }

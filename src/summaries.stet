@@ -105,6 +105,12 @@ pub fn SummarizedForest.stretch(self, top: Int, bottom: Int) -> Summary?
     if result is some(summary) { @summarizes(summary, top, bottom) } else { top == bottom }
   }
 
+  // A refusal says what's really wrong.
+  claim if fails UnknownNode { node } { (node == top or node == bottom) and not @forest.has(node) }
+  claim if fails NotAnAncestor(pair) {
+    pair.top == top and pair.bottom == bottom and @forest.has(top) and @forest.has(bottom)
+  }
+
   if not @forest.is_ancestor(top, bottom) { fail NotAnAncestor { top, bottom } }
   if top == bottom { return none }
   some(@summary_between(@forest.position(top), @forest.position(bottom)))

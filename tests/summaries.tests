@@ -18,7 +18,8 @@ test "a stretch covers the edges below its top, in order" {
 
 test "a stretch has to run from a node down to its descendant" {
   summarized = Forest(two_trees).summarize(_ => 1, add)
-  expect summarized.stretch(each(6, 4, 9), 3) fails NotAnAncestor { bottom: 3, .. }
+  given = each(6, 4, 9)
+  expect summarized.stretch(given, 3) fails NotAnAncestor { top, bottom: 3 } and top == given
   expect summarized.stretch(each(0, 11), 11) fails UnknownNode { node: 11 }
   expect "{NotAnAncestor { top: 6, bottom: 3 }}" == "node 6 isn't an ancestor of node 3"
 }
