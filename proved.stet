@@ -14,6 +14,15 @@ pub fn skeleton_agrees_with_forest(forest: Forest, chosen: [Int], a: Int, b: Int
     and skeleton.distance(a, b) == forest.distance(a, b)
 }
 
+// With a closure that always returns, `skeleton_with` only refuses a node that doesn't exist.
+pub fn skeleton_with_returns(forest: Forest, chosen: [Int]) -> Skeleton<Int> {
+  claim never panics
+  claim terminates
+  claim succeeds == every node in chosen { forest.has(node) }
+
+  forest.skeleton_with(chosen, (top, bottom) => min(top, bottom))
+}
+
 fn least(upper: u32, lower: u32) -> u32 { min(upper, lower) }
 
 // With a `combine` that always returns, so do `summarize` and the questions that follow it.

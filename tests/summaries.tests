@@ -80,6 +80,29 @@ test "a summary can be made from an edge's two ends" {
   expect skeleton.members.filter_map(member => member.edge?.summary) == ["1 to 6", "1 to 4"]
 }
 
+test "each edge of a skeleton is asked for its summary once" (shape: Shape, size: u8, seed: Int) {
+  parents = samples.forest(shape, Int(size) + 1, seed)
+  var rng = random.new(seed), asked = List<(Int, Int)>()
+  skeleton = Forest(parents).skeleton_with(samples.pick(edit rng, parents, 24), (top, bottom) => {
+    asked.push((top, bottom))
+    asked.size - 1
+  })
+
+  expect asked.size == skeleton.members.count(member => member.edge is not none)
+  for member in skeleton.members {
+    if member.edge is some(edge) { expect asked[edge.summary] == (edge.parent, member.node) }
+  }
+}
+
+test "the caller's own failure to summarize an edge is passed on" {
+  failing = each(1, 6, 4, 8)
+  expect Forest(two_trees).skeleton_with([8, 6, 4], (_, bottom) => if bottom == failing {
+    fail NoValue { node: bottom }
+  } else {
+    1
+  }) fails NoValue { node } and node == failing
+}
+
 fn check_summaries(parents: [Int?], chosen: [Int]) {
   skeleton = Forest(parents).summarize(alone, joined).skeleton(chosen)
   kept = model.skeleton_nodes(parents, chosen)
