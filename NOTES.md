@@ -4,6 +4,8 @@
 - **What is "the meeting point of paths"?** It's taken to be the one node where the three paths between three nodes meet. Where two paths first meet is the start of their overlap.
 - **Is a "height" counted from the node or from the root?** From the node, so that height 1 is its parent. Another call counts from the root.
 - **An empty choice can't have a skeleton "under twice" its size.** It gives an empty skeleton, and isn't refused.
+- **Should a skeleton tell a node that it left out from one that doesn't exist?** It fails with `UnknownNode` for both, which reads "there's no node 3" even if the forest has one. A failure of its own would be clearer, but would break callers that catch `UnknownNode`.
+- **Will anyone question a skeleton that's thousands of levels deep?** The spec speaks of a handful of nodes, so a skeleton answers by walking its edges. An index of its own would answer in O(log k) time, but would make every skeleton larger and slower to build.
 
 ## Rules that must always hold
 1. The common ancestor that I'm given is above both of my nodes, and no deeper node is.

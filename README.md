@@ -60,6 +60,8 @@ test "a skeleton, with a total on each edge" {
 
 **Summaries.** `value_of(node)` gives the value of the edge above a node. `combine(upper, lower)` is a named function that joins the summaries of two adjoining stretches. It has to be associative, but needn't be commutative. Two summaries are kept for each node, so use something that stays small, such as a sum, a minimum or a record of several. Summarize once, and then make as many skeletons as you like.
 
+`summarize` combines long stretches in advance, so a sum's type has to hold the total of any stretch, even one that you never ask for. A sum of floats is only nearly associative, so it may round differently from adding the edges one at a time.
+
 | On a `SummarizedForest` | Returns |
 |-|-|
 | `skeleton(chosen)` | Their skeleton, with a `summary` on each edge. |
@@ -76,9 +78,9 @@ test "a skeleton, with a total on each edge" {
 | `common_ancestor(a, b)`, `is_ancestor(a, b)`, `distance(a, b)` | The forest's answers, found by walking the skeleton's edges. |
 
 ## Speed
-Indexing and summarizing take linear time, and the index keeps 20 bytes a node. A question about a few nodes takes O(log n) time, apart from listing a path, and a skeleton of k nodes takes O(k log n). Nothing recurses, so a tree can have any depth. Node numbers are stored in 32 bits, so more than 4,294,967,295 nodes are refused.
+Indexing and summarizing take linear time, and the index keeps 20 bytes a node. A question to the forest about a few nodes takes O(log n) time, apart from listing a path, and a skeleton of k nodes takes O(k log n). A skeleton's own `common_ancestor`, `is_ancestor` and `distance` walk its edges, which takes up to O(k), so if it's thousands of levels deep, ask the forest. Nothing recurses, so a tree can have any depth. Node numbers are stored in 32 bits, so more than 4,294,967,295 nodes are refused.
 
-These times are from [bench/main.stet](bench/main.stet), for a million nodes in seven shapes, from a star to a single line.
+These times are from [bench/main.stet](bench/main.stet), for a million nodes in seven shapes, from a star to a single line. Other runs have taken up to about three times as long, so measure on your own machine.
 
 | Job | Time |
 |-|-|
@@ -111,21 +113,22 @@ Skeletons:
 
 Summaries:
 - A summary from `stretch`, or on an edge of a `SummarizedForest`'s skeleton, combines the values of that stretch's edges: each once, in order, and nothing else. The proof allows any grouping, and nothing checks that your `combine` is associative.
-- `stretch` fails unless its first node is at or above its second, and for no other reason.
+- `stretch` fails unless its first node is at or above its second, and for no other reason. Its `UnknownNode` names one of the two that doesn't exist, and if both do, its `NotAnAncestor` names them.
 - Those values are what `value_of` returns, and `skeleton_with` gives each edge what your closure returns for its two ends. This covers closures that have no side effects.
 
 Panics:
 - `Forest(parents)`, the questions above, `Forest.skeleton` and a skeleton's methods always finish, and never panic, unless memory runs out.
-- Your own functions may panic, as a sum does if it overflows. So for `summarize` and a `SummarizedForest`'s methods, that's [proved](proved.stet) with one `combine` that can't, a minimum. It isn't claimed of `skeleton_with`.
+- Your own functions may panic, as a sum does if it overflows. So for `summarize` and a `SummarizedForest`'s methods, that's [proved](proved.stet) with one `combine` that can't, a minimum. For `skeleton_with`, it's proved with one closure that can't, and with that closure it only refuses a node that doesn't exist.
+- If your program says `must not panic`, call `summarize` and a `SummarizedForest`'s methods from a function that says `claim never panics`, as [proved.stet](proved.stet) does. That proves it for your own `combine`.
 
-**Where the proofs stop.** Skeletons and summaries are generic. Their proofs are checked for plain skeletons, for summaries that are Ints or u32s, and for the closures in this repository. A skeleton's own methods never read a summary, and are only checked for plain skeletons. To prove them for your own, put a claim on a function of yours that calls the package.
+**Where the proofs stop.** Skeletons and summaries are generic. Their proofs are checked for plain skeletons, for summaries that are Ints or u32s, and for the closures in this repository. A skeleton's own methods never read a summary, and are only checked for plain skeletons, apart from `nodes`, which is checked for Ints. To prove them for your own, put a claim on a function of yours that calls the package.
 
 **Checked each time an index is built,** as well as proved: that the order it chose for the nodes is depth first, and has each node once.
 
 **Only tested:**
 - The order of a skeleton's trees, and of the branches under a node.
-- Which nodes an `UnknownNode` or a `NotAnAncestor` names, and the wording of each failure.
-- That `value_of` is called once for each edge, and that its failure is passed on.
-- That a long stretch takes few calls of `combine`. The other times under Speed are only measured.
+- Which node an `UnknownNode` names, apart from those of `stretch` and `member`, and the wording of each failure.
+- That `value_of` and `skeleton_with`'s closure are called once for each edge, and that their failures are passed on.
+- That a climb through the index takes O(log n) steps, and that a long stretch takes few calls of `combine`. The other times under Speed are only measured.
 
 The tests also compare the package with a [plain model](tests/model.stet), on random forests of each shape, with groups and choices of dozens of nodes, and apart from summaries and groups, on every forest of up to four nodes. [A script](test/million_nodes.stet) checks common ancestors, paths, skeletons and summaries on a million nodes.
