@@ -1,11 +1,6 @@
 # Notes
 ## Open questions about the spec
-- **What is an edge's "summary"?** Every skeleton edge has its length in edges. A caller who wants more gives a value for each edge of the tree and a way to combine two, and each skeleton edge then carries the combined value too.
-- **What is "the meeting point of paths"?** It's taken to be the one node where the three paths between three nodes meet. Where two paths first meet is the start of their overlap.
-- **Is a "height" counted from the node or from the root?** From the node, so that height 1 is its parent. Another call counts from the root.
-- **An empty choice can't have a skeleton "under twice" its size.** It gives an empty skeleton, and isn't refused.
-- **Should a skeleton tell a node that it left out from one that doesn't exist?** It fails with `UnknownNode` for both, which reads "there's no node 3" even if the forest has one. A failure of its own would be clearer, but would break callers that catch `UnknownNode`.
-- **Will anyone question a skeleton that's thousands of levels deep?** The spec speaks of a handful of nodes, so a skeleton answers by walking its edges. An index of its own would answer in O(log k) time, but would make every skeleton larger and slower to build.
+- **When a taxonomy's skeleton refuses an alias, which id does it name?** The entry's current id, as a refused stretch does, so that an alias is treated just as its entry is. Asked about 70 and 9606, where 70 → 9606 and 9606 wasn't kept, it names 9606 once. Naming ids as they were written would make them easier to find in the question.
 
 ## Rules that must always hold
 1. The common ancestor that I'm given is above both of my nodes, and no deeper node is.
@@ -16,7 +11,18 @@
 6. An edge's summary covers the stretch that it replaces: each edge once, in order, and nothing else.
 7. Parent links that aren't a forest, or a node that doesn't exist, are refused and never get an answer.
 8. A valid forest is accepted, and a question about its nodes always gets an answer.
+9. A taxonomy gives the answers that I'd get by following my rows by hand, and an alias gives just the answers that its entry does.
+10. The order of my rows and aliases changes no answer, no skeleton and no refusal.
+11. Sound rows and aliases are always accepted, and a refusal names a real fault, in my own ids.
 
 ## Other rules
 - If a list of parents has several faults, an unknown parent is reported before a cycle, and the lowest-numbered node with that fault is named.
 - A skeleton's order depends only on the forest and on which nodes were chosen. Its trees go by their roots' numbers. Under each node of the forest, the branch with the most nodes goes first, and ties and the other branches go by the child's number.
+- A taxonomy's skeleton has the same order, with ids in place of node numbers. Aliases don't count toward a branch's size.
+- An empty choice gives an empty skeleton, and isn't refused.
+- A taxonomy's ids are all whole numbers, ordered by value, or all text, matched exactly and ordered by its bytes. An entry with no parent, or that's its own parent, is a root.
+- An alias stands for the entry at the end of its chain, as a row's parent, in a choice and in every question. Answers use current ids.
+- A repeated alias pair counts once. So do rows for one id that mean the same parent, or that all make it a root.
+- Bad rows and aliases are refused for the first of these that applies, naming the lowest id with that fault, and the lowest missing id that it gives: an alias with a row, an alias with two targets as written, an alias with an unknown target, an alias on a loop, an entry with an unknown parent, an entry whose rows disagree, an entry on a cycle.
+- A question with unknown ids is refused, and names all of them, once each, in the order given. A taxonomy's skeleton does the same for ids that it doesn't hold, with a failure of its own.
+- A million rows and 100,000 aliases are indexed or refused in a few seconds. Afterwards, no question or skeleton scans or copies the whole taxonomy.
