@@ -4,10 +4,13 @@
 pub module
 
 part src/meaning, src/paths, src/skeleton, src/summaries
+part src/taxonomy
 part src/forest_lemmas, src/paths_lemmas, src/skeleton_lemmas, src/summaries_lemmas
 
 import ./src/chains { Chains }
+import ./src/directory { Directory, labels }
 import ./src/order
+import ./src/source
 
 // Why a list of parents was refused: `:unknown_parent(node, parent)`, `:cycle(node)` or
 // `:too_many_nodes`.

@@ -1,0 +1,95 @@
+// A forest that's known by the caller's own ids. Each question means what it does for a `Forest`,
+// which answers it.
+
+part of ancestors
+
+// Why a taxonomy's rows were refused: `:unknown_parent(id, parent)`, `:rows_disagree(id)`,
+// `:cycle(id)` or `:too_many_ids`.
+pub type InvalidTaxonomy<Id: Owned> = source.InvalidTaxonomy<Id>
+
+// A question fails with this if any of its ids are unknown. It has all of them, once each, in the
+// order that they were given.
+pub data UnknownIds<Id: Owned> { ids: List<Id> }
+
+UnknownIds<Id: Owned + Shown> is Shown {
+  fn text(self) -> Text { "the taxonomy doesn't have {labels(@ids)}" }
+}
+
+// Any number of rooted trees, whose ids are whole numbers or text. It can't be changed once it's
+// built.
+pub type Taxonomy<Id: Key + Ordered + Copy + Owned> { directory: Directory<Id>, forest: Forest }
+
+// Indexes rows of an id and its parent's id, in any order. An entry with no parent, or that's its
+// own parent, is a root. This takes O(n log n) time.
+pub fn Taxonomy.new(rows: [(Id, Id?)]) -> Taxonomy<Id> fails InvalidTaxonomy<Id> {
+  directory = Directory(rows.map(row => row.0))
+  forest = source.index(rows, directory)
+  Taxonomy { directory, forest }
+}
+
+// The number of entries, in all of the trees.
+pub fn Taxonomy.size(self) -> Int { @forest.size() }
+
+// The number of edges between an entry and its root.
+pub fn Taxonomy.depth(self, id: Id) -> Int fails UnknownIds<Id> {
+  @ask([id], nodes => @forest.depth(nodes[0]))
+}
+
+// Returns none for a root.
+pub fn Taxonomy.parent(self, id: Id) -> Id? fails UnknownIds<Id> { @ancestor(id, 1) }
+
+// The root of the tree that an entry is in.
+pub fn Taxonomy.root(self, id: Id) -> Id fails UnknownIds<Id> {
+  @id_of(@ask([id], nodes => @forest.root(nodes[0])))
+}
+
+// The ancestor that's `height` edges above an entry, if there is one.
+pub fn Taxonomy.ancestor(self, id: Id, height: Int) -> Id? fails UnknownIds<Id> {
+  @id_of(try @ask([id], nodes => @forest.ancestor(nodes[0], height)))
+}
+
+// The ancestor that's `depth` edges below the root, if there is one.
+pub fn Taxonomy.ancestor_at_depth(self, id: Id, depth: Int) -> Id? fails UnknownIds<Id> {
+  @id_of(try @ask([id], nodes => @forest.ancestor_at_depth(nodes[0], depth)))
+}
+
+// The deepest entry that's at or above both a and b, or none if they're unrelated.
+pub fn Taxonomy.common_ancestor(self, a: Id, b: Id) -> Id? fails UnknownIds<Id> {
+  @id_of(try @ask([a, b], nodes => @forest.common_ancestor(nodes[0], nodes[1])))
+}
+
+// The same for any number of entries. Returns none if the list is empty.
+pub fn Taxonomy.common_ancestor_of_all(self, ids: [Id]) -> Id? fails UnknownIds<Id> {
+  @id_of(try @ask(ids, nodes => @forest.common_ancestor_of_all(nodes)))
+}
+
+// Whether `ancestor` is at or above `id`. An entry counts as its own ancestor.
+pub fn Taxonomy.is_ancestor(self, ancestor: Id, id: Id) -> Bool fails UnknownIds<Id> {
+  @ask([ancestor, id], nodes => @forest.is_ancestor(nodes[0], nodes[1]))
+}
+
+// Whether two entries are in the same tree.
+pub fn Taxonomy.are_related(self, a: Id, b: Id) -> Bool fails UnknownIds<Id> {
+  @ask([a, b], nodes => @forest.are_related(nodes[0], nodes[1]))
+}
+
+// The number of edges between two entries, or none if they're unrelated.
+pub fn Taxonomy.distance(self, a: Id, b: Id) -> Int? fails UnknownIds<Id> {
+  @ask([a, b], nodes => @forest.distance(nodes[0], nodes[1]))
+}
+
+// Asks a question about the nodes for some ids. Each id that a caller gives us is checked here.
+fn Taxonomy.ask<Id, Answer: Owned>(
+  self,
+  ids: [Id],
+  question: fn([Int]) -> Answer fails UnknownNode,
+) -> Answer fails UnknownIds<Id> {
+  nodes = ids.map(id => @directory.find(id) else fail @refusal(ids))
+  question(nodes) catch _ { panic("the forest has each node in its directory") }
+}
+
+fn Taxonomy.refusal(self, ids: [Id]) -> UnknownIds<Id> {
+  UnknownIds { ids: Set.of(ids.filter(id => not @directory.has(id))).keys() }
+}
+
+fn Taxonomy.id_of(self, node: Int) -> Id { @directory.ids[node] }
