@@ -3,7 +3,7 @@
 pub type Directory<Id: Key + Ordered + Copy + Owned> {
   // Each node's id. They're in order, so whatever goes by node number also goes by id.
   pub readonly ids: List<Id>,
-  nodes: Map<Id, Int>,
+  nodes: Map<Id, Int>,  // The node for each of those ids, and for each alias.
 }
 
 // Numbers some ids, which may repeat and be in any order.
@@ -17,6 +17,8 @@ pub fn Directory.new(take ids: List<Id>) -> Directory<Id> {
 
   Directory { ids, nodes }
 }
+
+pub fn Directory.add_alias(edit self, alias: Id, node: Int) { @nodes[alias] = node }
 
 pub fn Directory.has(self, id: Id) -> Bool { @nodes.has(id) }
 

@@ -1,10 +1,11 @@
 // A forest that's known by the caller's own ids. Each question means what it does for a `Forest`,
-// which answers it.
+// which answers it. An alias is accepted wherever its entry is, and is never in an answer.
 
 part of ancestors
 
-// Why a taxonomy's rows were refused: `:unknown_parent(id, parent)`, `:rows_disagree(id)`,
-// `:cycle(id)` or `:too_many_ids`.
+// Why a taxonomy's rows and aliases were refused: `:alias_has_row(alias)`, `:two_targets(alias)`,
+// `:unknown_target(alias, target)`, `:alias_loop(alias)`, `:unknown_parent(id, parent)`,
+// `:rows_disagree(id)`, `:cycle(id)` or `:too_many_ids`.
 pub type InvalidTaxonomy<Id: Owned> = source.InvalidTaxonomy<Id>
 
 // A question fails with this if any of its ids are unknown. It has all of them, once each, in the
@@ -19,16 +20,21 @@ UnknownIds<Id: Owned + Shown> is Shown {
 // built.
 pub type Taxonomy<Id: Key + Ordered + Copy + Owned> { directory: Directory<Id>, forest: Forest }
 
-// Indexes rows of an id and its parent's id, in any order. An entry with no parent, or that's its
-// own parent, is a root. This takes O(n log n) time.
-pub fn Taxonomy.new(rows: [(Id, Id?)]) -> Taxonomy<Id> fails InvalidTaxonomy<Id> {
-  directory = Directory(rows.map(row => row.0))
-  forest = source.index(rows, directory)
+// Indexes rows of an id and its parent's id. An entry with no parent, or that's its own parent, is
+// a root. Each alias is a retired id and its target, which may be an alias too. Both lists may be
+// in any order, and have repeats. This takes O(n log n) time.
+pub fn Taxonomy.new(rows: [(Id, Id?)], aliases: [(Id, Id)] = []) -> Taxonomy<Id>
+    fails InvalidTaxonomy<Id> {
+  directory = source.directory_of(rows, aliases)
+  forest = source.forest_of(rows, directory)
   Taxonomy { directory, forest }
 }
 
-// The number of entries, in all of the trees.
+// The number of entries, in all of the trees. Aliases aren't counted.
 pub fn Taxonomy.size(self) -> Int { @forest.size() }
+
+// The id of the entry that an alias stands for, or an entry's own. Returns none for an unknown id.
+pub fn Taxonomy.current_id(self, id: Id) -> Id? { @id_of(try @directory.find(id)) }
 
 // The number of edges between an entry and its root.
 pub fn Taxonomy.depth(self, id: Id) -> Int fails UnknownIds<Id> {

@@ -23,14 +23,26 @@ pub const rows: List<(Int, Int?)> = [
   (-5, none),
 ]
 
-// A numbered forest, and the rows that say the same in ids.
+pub const aliases: List<(Int, Int)> = [(70, 71), (71, 9606), (41, 40)]
+
+// "Felidae" has to be given as an alias.
+pub const cat_rows: List<(Text, Text?)> = [
+  ("lion", "Felidae"),
+  ("Lynx", "cats"),
+  ("cats", ""),
+  ("", none),
+]
+
+// A numbered forest, and the rows and aliases that say the same in ids.
 pub data Sample<Id: Owned + Copy> {
   parents: List<Int?>,
-  ids: List<Id>,  // Each node's id. They're in order.
-  rows: List<(Id, Id?)>,
+  ids: List<Id>,          // Each node's id. They're in order.
+  names: List<List<Id>>,  // Each node's id, and then its aliases.
+  rows: List<(Id, Id?)> = [],
+  aliases: List<(Id, Id)> = [],
 }
 
-// A forest of the given shape. Its rows are shuffled, and some are repeated in other words.
+// A forest of the given shape. Its lists are shuffled, and have repeats, some in other words.
 pub fn sample<Id: Key + Ordered + Owned + Copy>(
   shape: Shape,
   size: Size,
@@ -39,15 +51,26 @@ pub fn sample<Id: Key + Ordered + Owned + Copy>(
 ) -> Sample<Id> {
   parents = samples.forest(shape, size, seed)
   ids = List.filled_by(size, id_for).sorted()
-
-  var rng = random.new(seed), written = List<(Id, Id?)>()
-  for node in List.filled_by(size, node => node) + samples.pick(edit rng, parents, size / 4) {
-    parent = parents[node] else if rng.chance(0.5) { node } else { none }
-    written.push((ids[node], parent.map(number => ids[number])))
+  var made = Sample<Id> { parents, ids, names: ids.map(id => [id]) }, rng = random.new(seed)
+  for number, node in samples.pick(edit rng, parents, size) {
+    pair = (id_for(size + number), made.name(edit rng, node))
+    made.names[node].push(pair.0)
+    made.aliases.grow_by(1 + rng.below(2), pair)
   }
 
-  rng.shuffle(edit written)
-  Sample { parents, ids, rows: written }
+  for node in List.filled_by(size, node => node) + samples.pick(edit rng, parents, size / 4) {
+    parent = parents[node] else if rng.chance(0.5) { node } else { none }
+    made.rows.push((ids[node], parent.map(number => made.name(edit rng, number))))
+  }
+
+  rng.shuffle(edit made.rows)
+  rng.shuffle(edit made.aliases)
+  made
+}
+
+// A node's id or one of its aliases, chosen at random.
+pub fn Sample.name(self, edit rng: random.Rng, node: Int) -> Id {
+  @names[node][rng.below(@names[node].size)]
 }
 
 // These give a different id for each number. The first scatters them over all of the Ints.

@@ -2,13 +2,20 @@ import ancestors { Taxonomy, UnknownIds }
 import random
 import ./model
 import ./samples { Shape }
-import ./taxa { Sample, rows }
+import ./taxa { Sample, aliases, rows }
 
 test "questions take and give the rows' own ids" {
-  taxonomy = Taxonomy(rows)
+  taxonomy = Taxonomy(rows, aliases)
   expect taxonomy.size() == 9 and taxonomy.parent(1) is none and taxonomy.parent(40) == 1
   expect taxonomy.common_ancestor(9606, 9598) == 500
   expect not taxonomy.are_related(-5, 1) and taxonomy.common_ancestor(-5, 1) is none
+}
+
+test "an alias stands for the entry at the end of its chain" {
+  taxonomy = Taxonomy(rows, aliases)
+  expect taxonomy.current_id(70) == 9606 and taxonomy.current_id(9606) == 9606
+  expect taxonomy.current_id(2) is none
+  expect taxonomy.distance(70, 9606) == 0 and taxonomy.ancestor(70, 0) == 9606
 }
 
 test "no rows give an empty taxonomy" {
@@ -25,7 +32,7 @@ test "a number of any size can be an id" {
 }
 
 test "text is matched exactly, and may be empty" {
-  taxonomy = Taxonomy<Text>([("lion", "cats"), ("cats", ""), ("", none)])
+  taxonomy = Taxonomy(taxa.cat_rows, [("Felidae", "cats")])
   expect taxonomy.depth("lion") == 2 and taxonomy.root("lion") == ""
   other = each("Lion", "lion ", " ")
   expect taxonomy.depth(other) fails UnknownIds { ids } and ids == [other]
@@ -42,10 +49,10 @@ fn check_entry<Id: Key + Ordered + Copy + Owned>(
   taxonomy: Taxonomy<Id>,
   sample: Sample<Id>,
   node: Int,
+  id: Id,
 ) {
-  id = sample.ids[node]
   lineage = model.lineage(sample.parents, node).map(above => sample.ids[above])
-  expect taxonomy.depth(id) == lineage.size - 1
+  expect taxonomy.current_id(id) == sample.ids[node] and taxonomy.depth(id) == lineage.size - 1
   expect taxonomy.parent(id) == lineage.get(1) and taxonomy.root(id) == lineage.last()
   for steps in -1..=lineage.size {
     expect taxonomy.ancestor(id, steps) == lineage.get(steps)
@@ -57,9 +64,9 @@ fn check_group<Id: Key + Ordered + Copy + Owned>(
   taxonomy: Taxonomy<Id>,
   sample: Sample<Id>,
   nodes: [Int],
+  ids: [Id],
 ) {
   parents = sample.parents
-  ids = nodes.map(node => sample.ids[node])
   fork = model.common_ancestor(parents, nodes[..2])
   expect taxonomy.common_ancestor(ids[0], ids[1]) == sample.id(fork)
   expect taxonomy.are_related(ids[0], ids[1]) == (fork is not none)
@@ -69,13 +76,15 @@ fn check_group<Id: Key + Ordered + Copy + Owned>(
 }
 
 fn check_sample<Id: Key + Ordered + Copy + Owned>(sample: Sample<Id>, seed: Int) {
-  taxonomy = Taxonomy(sample.rows)
+  taxonomy = Taxonomy(sample.rows, sample.aliases)
   expect taxonomy.size() == sample.ids.size
 
   var rng = random.new(seed)
-  for node in samples.pick(edit rng, sample.parents, 12) {
-    check_entry(taxonomy, sample, node)
-    check_group(taxonomy, sample, [node] + samples.pick(edit rng, sample.parents, 3))
+  for _ in 0..12 {
+    nodes = samples.pick(edit rng, sample.parents, 4)
+    ids = nodes.map(node => sample.name(edit rng, node))
+    check_entry(taxonomy, sample, nodes[0], ids[0])
+    check_group(taxonomy, sample, nodes, ids)
   }
 }
 
