@@ -2,11 +2,11 @@
 
 part of ancestors
 
-// What two paths have in common.
-pub type Overlap =
+// What two paths have in common. For a taxonomy, `Node` is the type of its ids.
+pub type Overlap<Node: Owned = Int> =
   // They share the path between these nodes, which are in the order that the first path reaches
   // them. If the paths only touch, the two are the same node.
-  | along(from: Int, to: Int)
+  | along(from: Node, to: Node)
   // They're in the same tree, but share no node.
   | apart
   // Their four ends aren't all in the same tree.

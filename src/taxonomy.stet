@@ -84,6 +84,38 @@ pub fn Taxonomy.distance(self, a: Id, b: Id) -> Int? fails UnknownIds<Id> {
   @ask([a, b], nodes => @forest.distance(nodes[0], nodes[1]))
 }
 
+// The entries on the way from one to another, including both, or none if the two are unrelated.
+pub fn Taxonomy.path(self, from: Id, to: Id) -> List<Id>? fails UnknownIds<Id> {
+  path = try @ask([from, to], nodes => @forest.path(nodes[0], nodes[1]))
+  path.map(node => @id_of(node))
+}
+
+// The entry that's `steps` edges along a path, if there is one.
+pub fn Taxonomy.node_on_path(self, from: Id, to: Id, steps: Int) -> Id? fails UnknownIds<Id> {
+  @id_of(try @ask([from, to], nodes => @forest.node_on_path(nodes[0], nodes[1], steps)))
+}
+
+// Whether there's a path between `from` and `to`, and `id` is on it.
+pub fn Taxonomy.path_has(self, from: Id, to: Id, id: Id) -> Bool fails UnknownIds<Id> {
+  @ask([from, to, id], nodes => @forest.path_has(nodes[0], nodes[1], nodes[2]))
+}
+
+// The one entry that's on all three paths between a, b and c, or none unless they're in one tree.
+pub fn Taxonomy.meeting_point(self, a: Id, b: Id, c: Id) -> Id? fails UnknownIds<Id> {
+  @id_of(try @ask([a, b, c], nodes => @forest.meeting_point(nodes[0], nodes[1], nodes[2])))
+}
+
+// Finds what two paths share. Each is given as its two ends.
+pub fn Taxonomy.overlap(self, first: (Id, Id), second: (Id, Id)) -> Overlap<Id>
+    fails UnknownIds<Id> {
+  ends = [first.0, first.1, second.0, second.1]
+  match @ask(ends, nodes => @forest.overlap((nodes[0], nodes[1]), (nodes[2], nodes[3]))) {
+    :along(from, to) => :along(@id_of(from), @id_of(to))
+    :apart => :apart
+    :unrelated => :unrelated
+  }
+}
+
 // Asks a question about the nodes for some ids. Each id that a caller gives us is checked here.
 fn Taxonomy.ask<Id, Answer: Owned>(
   self,

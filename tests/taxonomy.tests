@@ -1,4 +1,4 @@
-import ancestors { Taxonomy, UnknownIds }
+import ancestors { Overlap, Taxonomy, UnknownIds }
 import random
 import ./model
 import ./samples { Shape }
@@ -16,6 +16,14 @@ test "an alias stands for the entry at the end of its chain" {
   expect taxonomy.current_id(70) == 9606 and taxonomy.current_id(9606) == 9606
   expect taxonomy.current_id(2) is none
   expect taxonomy.distance(70, 9606) == 0 and taxonomy.ancestor(70, 0) == 9606
+}
+
+test "a path is given in current ids" {
+  taxonomy = Taxonomy(rows, aliases)
+  expect taxonomy.path(70, 10090) == [9606, 9605, 500, 40, 10090]
+  expect taxonomy.overlap((70, 10090), (9598, 1)) == :along(500, 40)
+  expect taxonomy.meeting_point(70, 9598, 10090) == 500
+  expect taxonomy.path(-5, 1) is none and taxonomy.overlap((1, 40), (-5, -5)) == :unrelated
 }
 
 test "no rows give an empty taxonomy" {
@@ -75,6 +83,34 @@ fn check_group<Id: Key + Ordered + Copy + Owned>(
   expect taxonomy.common_ancestor_of_all(ids) == sample.id(model.common_ancestor(parents, nodes))
 }
 
+fn check_paths<Id: Key + Ordered + Copy + Owned>(
+  taxonomy: Taxonomy<Id>,
+  sample: Sample<Id>,
+  nodes: [Int],
+  ids: [Id],
+) {
+  parents = sample.parents
+  path = model.path(parents, nodes[0], nodes[1]).map(way => way.map(node => sample.ids[node]))
+  expect taxonomy.path(ids[0], ids[1]) == path
+
+  on_path = path else []
+  expect taxonomy.path_has(ids[0], ids[1], ids[2]) == on_path.has(sample.ids[nodes[2]])
+  for steps in -1..=on_path.size {
+    expect taxonomy.node_on_path(ids[0], ids[1], steps) == on_path.get(steps)
+  }
+
+  meeting = (model.meeting_points(parents, nodes[0], nodes[1], nodes[2]) else []).first()
+  expect taxonomy.meeting_point(ids[0], ids[1], ids[2]) == sample.id(meeting)
+
+  overlap: Overlap<Id> = match model.overlap(parents, nodes[0], nodes[1], nodes[2], nodes[3]) {
+    none => :unrelated
+    some([]) => :apart
+    some(shared) => :along(sample.ids[shared[0]], sample.ids[shared[shared.size - 1]])
+  }
+
+  expect taxonomy.overlap((ids[0], ids[1]), (ids[2], ids[3])) == overlap
+}
+
 fn check_sample<Id: Key + Ordered + Copy + Owned>(sample: Sample<Id>, seed: Int) {
   taxonomy = Taxonomy(sample.rows, sample.aliases)
   expect taxonomy.size() == sample.ids.size
@@ -85,10 +121,11 @@ fn check_sample<Id: Key + Ordered + Copy + Owned>(sample: Sample<Id>, seed: Int)
     ids = nodes.map(node => sample.name(edit rng, node))
     check_entry(taxonomy, sample, nodes[0], ids[0])
     check_group(taxonomy, sample, nodes, ids)
+    check_paths(taxonomy, sample, nodes, ids)
   }
 }
 
-test "a taxonomy's ancestors match the model" (shape: Shape, size: u8, seed: Int) {
+test "a taxonomy's ancestors and paths match the model" (shape: Shape, size: u8, seed: Int) {
   check_sample(taxa.sample(shape, Int(size) + 1, seed, taxa.sparse_id), seed)
   check_sample(taxa.sample(shape, Int(size) + 1, seed, taxa.text_id), seed)
 }
