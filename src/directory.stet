@@ -24,6 +24,8 @@ pub fn Directory.has(self, id: Id) -> Bool { @nodes.has(id) }
 
 pub fn Directory.find(self, id: Id) -> Int? { try @nodes.get(id) }
 
+pub fn Directory.current(self, id: Id) -> Id? { @ids[try @find(id)] }
+
 // The node for an id that's known to be here.
 pub fn Directory.node(self, id: Id) -> Int { @nodes[id] }
 

@@ -17,17 +17,18 @@ pub type Skeleton<Summary: Owned> {
   claim is_index_of(@indexes, @members)
   claim @original.is_matched_by(@members)
 
-pub data Member<Summary: Owned> {
-  node: Int,
-  is_chosen: Bool,       // If not, it's only here as a fork between chosen nodes.
-  level: Int,            // How many members are above it.
-  edge: Edge<Summary>?,  // The way up, or none at the top of a tree.
+// For a taxonomy, `Node` is the type of its ids.
+pub data Member<Summary: Owned, Node: Owned = Int> {
+  node: Node,
+  is_chosen: Bool,             // If not, it's only here as a fork between chosen nodes.
+  level: Int,                  // How many members are above it.
+  edge: Edge<Summary, Node>?,  // The way up, or none at the top of a tree.
 }
 
 // Stands for the stretch of the forest between a member and the nearest member above it.
-pub data Edge<Summary: Owned> {
-  parent: Int,  // The node at the top of the stretch.
-  length: Int,  // How many of the forest's edges it replaces.
+pub data Edge<Summary: Owned, Node: Owned = Int> {
+  parent: Node,  // The node at the top of the stretch.
+  length: Int,   // How many of the forest's edges it replaces.
   summary: Summary,
 }
 

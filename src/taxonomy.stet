@@ -18,7 +18,10 @@ UnknownIds<Id: Owned + Shown> is Shown {
 
 // Any number of rooted trees, whose ids are whole numbers or text. It can't be changed once it's
 // built.
-pub type Taxonomy<Id: Key + Ordered + Copy + Owned> { directory: Directory<Id>, forest: Forest }
+pub type Taxonomy<Id: Key + Ordered + Copy + Owned> {
+  directory: Frozen<Directory<Id>>,  // Its skeletons share this, so that they don't copy it.
+  forest: Forest,
+}
 
 // Indexes rows of an id and its parent's id. An entry with no parent, or that's its own parent, is
 // a root. Each alias is a retired id and its target, which may be an alias too. Both lists may be
@@ -27,14 +30,14 @@ pub fn Taxonomy.new(rows: [(Id, Id?)], aliases: [(Id, Id)] = []) -> Taxonomy<Id>
     fails InvalidTaxonomy<Id> {
   directory = source.directory_of(rows, aliases)
   forest = source.forest_of(rows, directory)
-  Taxonomy { directory, forest }
+  Taxonomy { directory: Frozen.of(directory), forest }
 }
 
 // The number of entries, in all of the trees. Aliases aren't counted.
 pub fn Taxonomy.size(self) -> Int { @forest.size() }
 
 // The id of the entry that an alias stands for, or an entry's own. Returns none for an unknown id.
-pub fn Taxonomy.current_id(self, id: Id) -> Id? { @id_of(try @directory.find(id)) }
+pub fn Taxonomy.current_id(self, id: Id) -> Id? { @directory.current(id) }
 
 // The number of edges between an entry and its root.
 pub fn Taxonomy.depth(self, id: Id) -> Int fails UnknownIds<Id> {

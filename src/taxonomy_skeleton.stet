@@ -1,0 +1,102 @@
+// A taxonomy's skeletons, which are its forest's with ids in place of node numbers.
+
+part of ancestors
+
+// The chosen entries and their pairwise deepest common ancestors. It can outlive its taxonomy, and
+// keeps just the taxonomy's ids alive, since it has to know the aliases.
+pub type TaxonomySkeleton<Id: Key + Ordered + Copy + Owned, Summary: Owned> {
+  // Each member is followed at once by all of its descendants.
+  pub readonly members: List<Member<Summary, Id>>,
+  numbered: Skeleton<()>,  // The same members, in the same order.
+  directory: Frozen<Directory<Id>>,
+}
+
+// A skeleton's question fails with this if any of its ids aren't members, whether or not the
+// taxonomy has them. It has all of them, once each, in the order that they were given. An alias is
+// named by its entry's id.
+pub data NotInSkeleton<Id: Owned> { ids: List<Id> }
+
+NotInSkeleton<Id: Owned + Shown> is Shown {
+  fn text(self) -> Text {
+    "{labels(@ids)} {if @ids.size == 1 { "isn't" } else { "aren't" }} in this skeleton"
+  }
+}
+
+// Builds the skeleton of some entries, which may repeat and be in any order. Its edges have a
+// length, and no other summary.
+pub fn Taxonomy.skeleton(self, chosen: [Id]) -> TaxonomySkeleton<Id, ()> fails UnknownIds<Id> {
+  @skeleton_by_nodes(chosen, (_, _) => ())
+}
+
+// The same, but calls `summary_of(top, bottom)` with the two ends of each edge for its summary.
+pub fn Taxonomy.skeleton_with<Id, Summary: Owned, E>(
+  self,
+  chosen: [Id],
+  summary_of: fn(Id, Id) -> Summary fails E,
+) -> TaxonomySkeleton<Id, Summary> fails UnknownIds<Id> | E {
+  @skeleton_by_nodes(chosen, (top, bottom) => summary_of(@id_of(top), @id_of(bottom)))
+}
+
+// The same again, but `summary_of` is given node numbers.
+fn Taxonomy.skeleton_by_nodes<Id, Summary: Owned, E>(
+  self,
+  chosen: [Id],
+  summary_of: fn(Int, Int) -> Summary fails E,
+) -> TaxonomySkeleton<Id, Summary> fails UnknownIds<Id> | E {
+  numbered = @ask(chosen, nodes => @forest.skeleton(nodes))
+  members = numbered.members.map(member => {
+    edge = member.edge.map(up => {
+      summary = summary_of(up.parent, member.node)
+      Edge { parent: @id_of(up.parent), length: up.length, summary }
+    })
+
+    Member { node: @id_of(member.node), is_chosen: member.is_chosen, level: member.level, edge }
+  })
+
+  TaxonomySkeleton { members, numbered, directory: @directory }
+}
+
+// The members' ids, in the same order.
+pub fn TaxonomySkeleton.nodes(self) -> List<Id> { @members.map(member => member.node) }
+
+// Where an id's entry is in `members`, or none if it's unknown or wasn't kept.
+pub fn TaxonomySkeleton.index_of(self, id: Id) -> Int? {
+  @numbered.index_of(try @directory.find(id))
+}
+
+// This and the questions below fail for an id whose entry isn't a member.
+pub fn TaxonomySkeleton.member(self, id: Id) -> read Member<Summary, Id> fails NotInSkeleton<Id> {
+  @members[@index_of(id) else fail @refusal([id])]
+}
+
+// The same as the taxonomy's answer. It follows the skeleton's edges, so its time grows with the
+// two members' levels.
+pub fn TaxonomySkeleton.common_ancestor(self, a: Id, b: Id) -> Id? fails NotInSkeleton<Id> {
+  @directory.ids[try @ask(a, b, (x, y) => @numbered.common_ancestor(x, y))]
+}
+
+// Whether `ancestor` is at or above `id`, as it is in the taxonomy.
+pub fn TaxonomySkeleton.is_ancestor(self, ancestor: Id, id: Id) -> Bool fails NotInSkeleton<Id> {
+  @ask(ancestor, id, (x, y) => @numbered.is_ancestor(x, y))
+}
+
+// The number of the taxonomy's edges between two members, or none if they're unrelated.
+pub fn TaxonomySkeleton.distance(self, a: Id, b: Id) -> Int? fails NotInSkeleton<Id> {
+  @ask(a, b, (x, y) => @numbered.distance(x, y))
+}
+
+// Asks the numbered skeleton a question about the nodes for two ids.
+fn TaxonomySkeleton.ask<Id, Summary, Answer: Owned>(
+  self,
+  a: Id,
+  b: Id,
+  question: fn(Int, Int) -> Answer fails UnknownNode,
+) -> Answer fails NotInSkeleton<Id> {
+  (some(x), some(y)) = (@directory.find(a), @directory.find(b)) else fail @refusal([a, b])
+  question(x, y) catch _ { fail @refusal([a, b]) }
+}
+
+fn TaxonomySkeleton.refusal(self, ids: [Id]) -> NotInSkeleton<Id> {
+  missing = ids.filter(id => @index_of(id) is none).map(id => @directory.current(id) else id)
+  NotInSkeleton { ids: Set.of(missing).keys() }
+}
