@@ -4,11 +4,11 @@
 pub module
 
 part src/meaning, src/paths, src/skeleton, src/summaries
-part src/taxonomy, src/taxonomy_skeleton
+part src/taxonomy, src/taxonomy_skeleton, src/taxonomy_summaries
 part src/forest_lemmas, src/paths_lemmas, src/skeleton_lemmas, src/summaries_lemmas
 
 import ./src/chains { Chains }
-import ./src/directory { Directory, labels }
+import ./src/directory { Directory, label, labels }
 import ./src/order
 import ./src/source
 

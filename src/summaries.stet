@@ -30,10 +30,12 @@ type WaysUp<Summary: Owned + Copy> { edge: Hop<Summary>, shortcut: Hop<Summary> 
 type Hop<Summary: Owned + Copy> { top: u32, summary: Summary }
 
 // A stretch was asked for between two nodes, but the first isn't at or above the second.
-pub data NotAnAncestor { top: Int, bottom: Int }
+pub data NotAnAncestor<Node: Owned = Int> { top: Node, bottom: Node }
 
-NotAnAncestor is Shown {
-  fn text(self) -> Text { "node {@top} isn't an ancestor of node {@bottom}" }
+NotAnAncestor<Node: Owned + Copy + Shown> is Shown {
+  fn text(self) -> Text {
+    "node {label(@top)} isn't an ancestor of node {label(@bottom)}"
+  }
 }
 
 // Puts a value on each edge, in linear time. `value_of(node)` gives the value of the edge from a

@@ -119,14 +119,19 @@ pub fn Taxonomy.overlap(self, first: (Id, Id), second: (Id, Id)) -> Overlap<Id>
   }
 }
 
-// Asks a question about the nodes for some ids. Each id that a caller gives us is checked here.
+// Asks a question about the nodes for some ids.
 fn Taxonomy.ask<Id, Answer: Owned>(
   self,
   ids: [Id],
   question: fn([Int]) -> Answer fails UnknownNode,
 ) -> Answer fails UnknownIds<Id> {
-  nodes = ids.map(id => @directory.find(id) else fail @refusal(ids))
+  nodes = @nodes_of(ids)
   question(nodes) catch _ { panic("the forest has each node in its directory") }
+}
+
+// Each id that a caller gives us is checked here.
+fn Taxonomy.nodes_of(self, ids: [Id]) -> List<Int> fails UnknownIds<Id> {
+  ids.map(id => @directory.find(id) else fail @refusal(ids))
 }
 
 fn Taxonomy.refusal(self, ids: [Id]) -> UnknownIds<Id> {
