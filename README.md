@@ -2,7 +2,81 @@
 A Stet package that indexes a fixed tree, or several, for ancestor and path questions. It also extracts the *skeleton* of any chosen nodes: just those nodes and the forks between them, joined by edges that summarize the stretches they replace.
 
 ## Getting started
-In your project, run `stet add DIR local/ancestors`, where DIR is this folder. Nodes are numbered from 0, and you give each one's parent.
+In your project, run `stet add DIR local/ancestors`, where DIR is this folder. Give a `Taxonomy` your rows, each an id and its parent's id, and any retired ids with their targets. From then on, you work in your own ids.
+
+```stet
+import local/ancestors { Taxonomy, UnknownIds }
+
+//        1       -5
+//        |
+//        40
+//       /  \
+//    500    10090
+//    /  \
+// 9598  9606
+const rows: List<(Int, Int?)> =
+  [(9606, 500), (9598, 500), (500, 40), (10090, 40), (40, 1), (1, none), (-5, none)]
+
+const aliases: List<(Int, Int)> = [(70, 71), (71, 9606)]
+
+fn add(upper: Int, lower: Int) -> Int { upper + lower }
+
+test "ancestors and paths" {
+  taxonomy = Taxonomy(rows, aliases)
+  expect taxonomy.current_id(70) == 9606
+  expect taxonomy.common_ancestor(70, 9598) == 500
+  expect taxonomy.common_ancestor(70, -5) is none  // They're unrelated.
+  expect taxonomy.path(70, 10090) == [9606, 500, 40, 10090]
+  expect taxonomy.skeleton([8, 9606, 2]) fails UnknownIds { ids: [8, 2] }
+}
+
+test "a skeleton, with a total on each edge" {
+  measured = Taxonomy(rows, aliases).summarize(id => if id == 500 { 30 } else { 10 }, add)
+  skeleton = measured.skeleton([70, 10090])
+  expect skeleton.nodes() == [40, 9606, 10090]
+  expect skeleton.member(70).edge is some(edge)
+    and edge.parent == 40 and edge.length == 2 and edge.summary == 40
+}
+
+test "ids may be text" {
+  taxonomy = Taxonomy<Text>([("lion", "Felidae"), ("cats", none)], [("Felidae", "cats")])
+  expect taxonomy.parent("lion") == "cats"
+}
+```
+
+[demo/main.stet](demo/main.stet) is a whole program to start from. It indexes a taxonomy by its names, and prints a skeleton as an outline. Build it with `stet build demo/main.stet -o tmp/demo`, and run `tmp/demo`.
+
+## Taxonomies
+`Taxonomy(rows, aliases)` builds the index, and the aliases are optional. The order of either list makes no difference.
+- **Ids** are all whole numbers, ordered by value, or all text, which is matched exactly and ordered by its bytes. Empty text is an id.
+- **A root** has no parent, or is its own.
+- **An alias** stands for the entry at the end of its chain of targets, and isn't an entry itself. It's accepted as a row's parent, in a choice and in every question. Answers always use current ids.
+- **Repeats** count once: the same alias pair, or rows for one id that mean the same parent or all make it a root.
+
+Bad data fails with `InvalidTaxonomy`, for the first of these that applies. It names the lowest id with that fault, and the lowest missing id that it gives.
+
+| Case | Fault |
+|-|-|
+| `:alias_has_row(alias)` | An alias also has a row. |
+| `:two_targets(alias)` | An alias has two different targets, as written. |
+| `:unknown_target(alias, target)` | An alias's own target is neither an entry nor an alias. |
+| `:alias_loop(alias)` | An alias is on a loop, even of itself alone. |
+| `:unknown_parent(id, parent)` | An entry's parent is neither an entry nor an alias. |
+| `:rows_disagree(id)` | An entry's rows mean different parents. |
+| `:cycle(id)` | An entry is on a cycle. |
+
+There's also `:too_many_ids`, for more entries or aliases than a forest can have nodes (see Speed).
+
+**A taxonomy has all of [the calls](#the-calls) below,** with ids wherever they have nodes, including in members, edges and your own functions. It differs in these ways:
+- `current_id(id)` gives an id's current id, or none if it's unknown. `size()` doesn't count aliases.
+- A question with unknown ids fails with `UnknownIds { ids }`, which has all of them, once each, in the order given.
+- `summarize` returns a `SummarizedTaxonomy`, whose `taxonomy` answers all other questions. Its `NotAnAncestor` has current ids.
+- A skeleton is a `TaxonomySkeleton`. For ids that it doesn't hold, whether or not the taxonomy does, it fails with `NotInSkeleton { ids }`, which lists them in the same way, with an alias under its current id. `index_of` gives none for them.
+
+Failures carry the type of the ids. So a function that uses two types of id has to catch the failures of one of them.
+
+## Numbered forests
+If your nodes are already numbered from 0, a `Forest` is smaller and faster. You give each node's parent.
 
 ```stet
 import local/ancestors { Forest }
@@ -36,8 +110,6 @@ test "a skeleton, with a total on each edge" {
     and edge.parent == 0 and edge.length == 3 and edge.summary == 130
 }
 ```
-
-[demo/main.stet](demo/main.stet) is a whole program to start from. It numbers the names in a taxonomy, and prints a skeleton as an outline. Build it with `stet build demo/main.stet -o tmp/demo`, and run `tmp/demo`.
 
 ## The calls
 `Forest(parents)` builds the index, and fails with `InvalidForest` for a cycle or a parent that doesn't exist. A root's parent is `none`, and not itself. Every question fails with `UnknownNode` for a number that isn't a node. **Nodes in separate trees are unrelated,** and a question about them returns none, false or `:unrelated`.
@@ -89,6 +161,8 @@ These times are from [bench/main.stet](bench/main.stet), for a million nodes in 
 | A common ancestor | 15 to 120 ns |
 | An ancestor at a height | 10 to 70 ns |
 | A skeleton of 50 nodes, with summaries | 10 to 40 µs |
+
+A taxonomy sorts its ids, so indexing takes O(n log n) time. In [test/million_rows.stet](test/million_rows.stet), a million shuffled rows and a chain of 100,000 aliases took about 0.4 s as numbers, and 1.2 s as text. A question then adds a hash lookup for each id. A taxonomy's skeleton shares the table of ids, without copying it, and keeps it in memory for as long as the skeleton lasts.
 
 ## What's proved, and what's tested
 **Proved** for every forest, in terms of following the given parent links one at a time. [src/meaning.stet](src/meaning.stet) defines those terms, and [src/order.stet](src/order.stet) says what a valid forest is.

@@ -1,5 +1,5 @@
 // Shows how a few species relate, by printing their skeleton in a small tree of life.
-import ancestors { Forest }
+import ancestors { Taxonomy }
 
 // A taxon's age is roughly how many million years ago its living branches parted.
 data Taxon { name: Text, parent: Text?, age: Int = 0 }
@@ -23,36 +23,36 @@ const taxa: List<Taxon> = [
   Taxon { name: "oak", parent: "plants" },
 ]
 
-data UnknownTaxon { name: Text }
-
-fn number_of(numbers: Map<Text, Int>, name: Str) -> Int {
-  numbers.get(name) else fail UnknownTaxon { name }
-}
+// Names that have been retired, each with the one that replaced it.
+const aliases: List<(Text, Text)> = [("Felis leo", "Panthera leo"), ("Panthera leo", "lion")]
 
 fn add(upper: Int, lower: Int) -> Int { upper + lower }
 
 fn main() {
-  // The package knows a node by its number, which here is its place in the list.
-  var numbers = Map<Text, Int>()
-  for node, taxon in taxa { numbers[taxon.name] = node }
-
-  forest = Forest(taxa.map(taxon => taxon.parent.map(name => number_of(numbers, name))))
+  taxonomy = Taxonomy(taxa.map(taxon => (taxon.name, taxon.parent)), aliases)
 
   for (a, b) in [("lion", "wolf"), ("lion", "oak")] {
-    match forest.common_ancestor(number_of(numbers, a), number_of(numbers, b)) {
-      some(node) => Console.print("{a} and {b} are both {taxa[node].name}")
+    match taxonomy.common_ancestor(a, b) {
+      some(name) => Console.print("{a} and {b} are both {name}")
       none => Console.print("{a} and {b} are unrelated")
     }
   }
 
-  timeline = forest.summarize(node => {
-    parent = forest.parent(node) else panic("a root isn't asked for a value")
-    taxa[parent].age - taxa[node].age
+  for name in ["Felis leo", "unicorn"] {
+    match taxonomy.current_id(name) {
+      some(current) => Console.print("{name} is now called {current}")
+      none => Console.print("{name} is unknown")
+    }
+  }
+
+  ages = Map.of(taxa, taxon => (taxon.name, taxon.age))
+  timeline = taxonomy.summarize(name => {
+    parent = taxonomy.parent(name) else panic("a root isn't asked for a value")
+    ages[parent] - ages[name]
   }, add)
 
-  chosen = ["lion", "wolf", "raven", "oak"].map(name => number_of(numbers, name))
-  for member in timeline.skeleton(chosen).members {
-    name = taxa[member.node].name
+  for member in timeline.skeleton(["Felis leo", "wolf", "raven", "oak"]).members {
+    name = member.node
     var line = "  ".repeat(member.level) + if member.is_chosen { name } else { "({name})" }
     if member.edge is some(edge) {
       line.add(": {edge.length.with_noun("step")}, {edge.summary} million years")

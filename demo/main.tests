@@ -7,6 +7,8 @@ test "the demo prints how its species relate" {
   expect stdout.out.utf8_lossy().lines() == [
     "lion and wolf are both carnivorans",
     "lion and oak are unrelated",
+    "Felis leo is now called lion",
+    "unicorn is unknown",
     "(amniotes)",
     "  (carnivorans): 2 steps, 265 million years",
     "    lion: 2 steps, 55 million years",
