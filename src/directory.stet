@@ -4,21 +4,51 @@ pub type Directory<Id: Key + Ordered + Copy + Owned> {
   // Each node's id. They're in order, so whatever goes by node number also goes by id.
   pub readonly ids: List<Id>,
   nodes: Map<Id, Int>,  // The node for each of those ids, and for each alias.
+} where is_consistent(ids, nodes)
+
+fn is_consistent<Id: Key>(ids: [Id], nodes: Map<Id, Int>) -> Bool {
+  (every node, id in ids { nodes.get(id) == node })
+    and every _, node in nodes { 0 <= node < ids.size }
 }
 
 // Numbers some ids, which may repeat and be in any order.
 pub fn Directory.new(take ids: List<Id>) -> Directory<Id> {
+  claim result.is_in_order()
+  claim every id: Id {
+    result.has(id) == (old ids).has(id) and result.ids.has(id) == result.has(id)
+  }
+
+  claim result.ids.size <= (old ids).size
+
   ids.sort()
   ids.dedup()
 
   var nodes = Map<Id, Int>()
   nodes.reserve(ids.size)
-  for node, id in ids { nodes[id] = node }
+  for node, id in ids {
+    invariant every other: Id { nodes.has(other) == ids[..node].has(other) }
+    invariant is_consistent(ids[..node], nodes)
+
+    nodes[id] = node
+  }
 
   Directory { ids, nodes }
 }
 
-pub fn Directory.add_alias(edit self, alias: Id, node: Int) { @nodes[alias] = node }
+// Adds other names for its nodes.
+pub fn Directory.with_aliases(take self, aliases: [(Id, Int)]) -> Directory<Id> {
+  Directory { ids, nodes: own } = take self
+  var nodes = own
+  for (alias, node) in aliases { nodes[alias] = node }
+
+  Directory { ids, nodes }
+}
+
+pub spec fn Directory.is_in_order(self) -> Bool {
+  every high, id in @ids {
+    every low in 0..high { @ids[low] < id }
+  }
+}
 
 pub fn Directory.has(self, id: Id) -> Bool { @nodes.has(id) }
 

@@ -35,19 +35,19 @@ pub fn directory_of<Id: Key + Ordered + Copy + Owned>(
   rows: [(Id, Id?)],
   aliases: [(Id, Id)],
 ) -> Directory<Id> fails InvalidTaxonomy<Id> {
-  var entries = Directory(rows.map(row => row.0))
+  entries = Directory(rows.map(row => row.0))
   targets = targets_of(aliases, entries)
 
   // The aliases form a forest of their own, whose roots are those that lead straight to an entry.
   retired = Directory(targets.keys())
   links = retired.ids.map(alias => retired.find(targets[alias]))
   chains = index(links, retired, alias => :alias_loop(alias))
-  for node, alias in retired.ids {
-    last = chains.root(node) catch _ { panic("each alias has a node") }
-    entries.add_alias(alias, entries.node(targets[retired.ids[last]]))
-  }
+  ends = retired.ids.map(alias => {
+    last = chains.root(retired.node(alias)) catch _ { panic("each alias has a node") }
+    (alias, entries.node(targets[retired.ids[last]]))
+  })
 
-  entries
+  entries.with_aliases(ends)
 }
 
 // Each alias's own target.
