@@ -10,7 +10,7 @@ part src/forest_lemmas, src/paths_lemmas, src/skeleton_lemmas, src/summaries_lem
 import ./src/chains { Chains }
 import ./src/directory { Directory, label, labels }
 import ./src/order
-import ./src/source
+import ./src/source { Source }
 
 // Why a list of parents was refused: `:unknown_parent(node, parent)`, `:cycle(node)` or
 // `:too_many_nodes`.

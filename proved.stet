@@ -1,5 +1,5 @@
 // Laws that take several calls, made as a user would make them.
-import ./ancestors { Forest, Skeleton }
+import ./ancestors { Forest, Skeleton, Taxonomy }
 
 // Ancestry and distances in a skeleton match the original.
 pub fn skeleton_agrees_with_forest(forest: Forest, chosen: [Int], a: Int, b: Int) -> Bool {
@@ -38,4 +38,22 @@ pub fn summarized_skeleton_returns(forest: Forest, chosen: [Int]) -> Skeleton<u3
   claim terminates
 
   forest.summarize(node => u32.wrap(node), least).skeleton(chosen)
+}
+
+// An alias has its target's entry, and a row's entry is under the one that its parent stands for.
+// Text ids are used here, and numbers elsewhere, so that the taxonomy is proved for both.
+pub fn taxonomy_keeps_its_lists(rows: [(Text, Text?)], aliases: [(Text, Text)]) -> Bool {
+  claim never panics
+  claim terminates
+  claim succeeds and result
+
+  taxonomy = Taxonomy(rows, aliases) catch _ { return true }
+  aliases.all(((alias, target)) => {
+    taxonomy.current_id(alias) is some(entry) and taxonomy.current_id(target) == entry
+  })
+    and rows.all(((id, written)) => {
+      above = taxonomy.current_id(written else id)
+      taxonomy.current_id(id) == id
+        and taxonomy.parent(id) == if above == id { none } else { above }
+    })
 }

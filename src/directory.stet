@@ -15,7 +15,7 @@ fn is_consistent<Id: Key>(ids: [Id], nodes: Map<Id, Int>) -> Bool {
 pub fn Directory.new(take ids: List<Id>) -> Directory<Id> {
   claim result.is_in_order()
   claim every id: Id {
-    result.has(id) == (old ids).has(id) and result.ids.has(id) == result.has(id)
+    result.has(id) == (old ids).has(id) and result.is_own(id) == result.has(id)
   }
 
   claim result.ids.size <= (old ids).size
@@ -37,9 +37,27 @@ pub fn Directory.new(take ids: List<Id>) -> Directory<Id> {
 
 // Adds other names for its nodes.
 pub fn Directory.with_aliases(take self, aliases: [(Id, Int)]) -> Directory<Id> {
+  proved require aliases.all_distinct(pair => pair.0)
+  proved require every pair in aliases { not @has(pair.0) and 0 <= pair.1 < @ids.size }
+
+  claim result.ids == @ids
+  claim every pair in aliases { result.find(pair.0) == pair.1 }
+  claim every id: Id {
+    result.find(id) == @find(id) or any pair in aliases { pair.0 == id }
+  }
+
   Directory { ids, nodes: own } = take self
+  spec before = own
   var nodes = own
-  for (alias, node) in aliases { nodes[alias] = node }
+  for done, (alias, node) in aliases {
+    invariant every id: Id {
+      nodes.get(id) == before.get(id) or any i in 0..done { aliases[i].0 == id }
+    }
+
+    invariant every i in 0..done { nodes.get(aliases[i].0) == aliases[i].1 }
+
+    nodes[alias] = node
+  }
 
   Directory { ids, nodes }
 }
@@ -49,6 +67,9 @@ pub spec fn Directory.is_in_order(self) -> Bool {
     every low in 0..high { @ids[low] < id }
   }
 }
+
+// Whether an id is one of `ids`, and not an alias.
+pub spec fn Directory.is_own(self, id: Id) -> Bool { @current(id) == id }
 
 pub fn Directory.has(self, id: Id) -> Bool { @nodes.has(id) }
 

@@ -259,11 +259,11 @@ spec fn has_unknown_parent(parents: [Int?], node: Int) -> Bool {
 }
 
 // A cycle can't have more links than there are nodes.
-spec fn is_on_cycle(parents: [Int?], node: Int) -> Bool {
+pub spec fn is_on_cycle(parents: [Int?], node: Int) -> Bool {
   any steps in 1..=parents.size { follow(parents, node, steps) == node }
 }
 
-spec fn follow(parents: [Int?], node: Int, steps: Int) -> Int? {
+pub spec fn follow(parents: [Int?], node: Int, steps: Int) -> Int? {
   if steps <= 0 { node } else { follow(parents, try parent_of(parents, node), steps - 1) }
 }
 

@@ -202,3 +202,49 @@ proof fn only_cycles_wait(parents: [Int?], subtrees: [Subtree], finished: [u32])
     descendant_comes_first(parents, finished, at, finished[at], steps)
   }
 }
+
+proof fn follow_in_two(parents: [Int?], node: Int, first: Int, second: Int) {
+  require first >= 0, second >= 0
+
+  claim follow(parents, node, first + second)
+    == if follow(parents, node, first) is some(middle) {
+      follow(parents, middle, second)
+    } else {
+      none
+    }
+
+  if first > 0 and parent_of(parents, node) is some(parent) {
+    follow_in_two(parents, parent, first - 1, second)
+  }
+}
+
+// A way back that's longer than the list repeats a node, and so can be cut short.
+pub proof fn any_return_is_a_cycle(parents: [Int?], node: Int, steps: Int) {
+  require steps > 0, follow(parents, node, steps) == node
+  decreases steps
+
+  claim is_on_cycle(parents, node)
+
+  if steps > parents.size and not is_on_cycle(parents, node) {
+    prove every done in 0..=parents.size {
+      follow(parents, node, done) is some(at) and 0 <= at < parents.size
+    } by {
+      follow_in_two(parents, node, done, steps - done)
+    }
+
+    prove every far in 0..=parents.size {
+      every near in 0..far { follow(parents, node, near) != follow(parents, node, far) }
+    } by {
+      follow_in_two(parents, node, far, steps - far)
+      follow_in_two(parents, node, near, steps - far)
+      any_return_is_a_cycle(parents, node, steps - far + near)
+    }
+
+    pigeonhole_in_range(
+      range_list(0, parents.size + 1),
+      done => follow(parents, node, done) else 0,
+      0,
+      parents.size,
+    )
+  }
+}

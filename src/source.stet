@@ -1,5 +1,7 @@
 // Checks a taxonomy's rows and aliases, and turns them into a numbered forest.
 
+part source_meaning, source_lemmas
+
 import ../ancestors { Forest }
 import ./directory { Directory, label }
 import ./order
@@ -30,66 +32,163 @@ pub InvalidTaxonomy<Id: Owned + Copy + Shown> is Shown {
   }
 }
 
+// The two lists that a caller gave.
+pub data Source<Id: Key + Ordered + Copy + Owned> { rows: [(Id, Id?)], aliases: [(Id, Id)] }
+
 // Numbers the entries, and gives each alias the node of the entry at the end of its chain.
-pub fn directory_of<Id: Key + Ordered + Copy + Owned>(
-  rows: [(Id, Id?)],
-  aliases: [(Id, Id)],
-) -> Directory<Id> fails InvalidTaxonomy<Id> {
-  entries = Directory(rows.map(row => row.0))
-  targets = targets_of(aliases, entries)
+pub fn Source.directory(self) -> Directory<Id> fails InvalidTaxonomy<Id> {
+  claim if fails fault { @is_right_refusal(fault) }
+  claim if succeeds { @is_sound_up_to(4) and @is_numbered_by(result) }
+  claim if succeeds {
+    every pair in @aliases { @current(pair.0) == @current(pair.1) }
+  }
 
-  // The aliases form a forest of their own, whose roots are those that lead straight to an entry.
-  retired = Directory(targets.keys())
-  links = retired.ids.map(alias => retired.find(targets[alias]))
-  chains = index(links, retired, alias => :alias_loop(alias))
-  ends = retired.ids.map(alias => {
-    last = chains.root(retired.node(alias)) catch _ { panic("each alias has a node") }
-    (alias, entries.node(targets[retired.ids[last]]))
-  })
-
-  entries.with_aliases(ends)
+  entries = Directory(@rows.map(row => row.0))
+  prove every id: Id { entries.has(id) == @is_entry(id) }
+  ends = @chain_ends(@targets(entries))
+  proof aliases_agree_with_targets(self)
+  entries.with_aliases(ends.map(((alias, entry)) => (alias, entries.node(entry))))
 }
 
 // Each alias's own target.
-fn targets_of<Id: Key + Ordered + Copy + Owned>(
-  aliases: [(Id, Id)],
-  entries: Directory<Id>,
-) -> Map<Id, Id> fails InvalidTaxonomy<Id> {
-  if aliases.filter(pair => entries.has(pair.0)).min() is some((alias, _)) {
+fn Source.targets(self, entries: Directory<Id>) -> Map<Id, Id> fails InvalidTaxonomy<Id> {
+  proved require every id: Id { entries.has(id) == @is_entry(id) }
+
+  claim if fails fault { @is_right_refusal(fault) }
+  claim if succeeds { @is_sound_up_to(3) }
+  claim if succeeds {
+    every id: Id { result.get(id) == next(@aliases, id) }
+  }
+
+  claim if succeeds {
+    every pair in @aliases { result.get(pair.0) == pair.1 }
+  }
+
+  claim if succeeds {
+    every pair in @aliases { not @is_entry(pair.0) and @is_known(pair.1) }
+  }
+
+  if @aliases.filter(pair => entries.has(pair.0)).min() is some((alias, _)) {
     fail :alias_has_row(alias)
   }
 
   // One target is kept for each alias, and any other has to be the same.
-  targets = Map.of_pairs(aliases)
-  if aliases.filter(pair => targets[pair.0] != pair.1).min() is some((alias, _)) {
+  targets = Map.of_pairs(@aliases)
+  if @aliases.filter(pair => targets[pair.0] != pair.1).min() is some((alias, _)) {
     fail :two_targets(alias)
   }
 
-  strays = aliases.filter(pair => not entries.has(pair.1) and not targets.has(pair.1))
+  strays = @aliases.filter(pair => not entries.has(pair.1) and not targets.has(pair.1))
   if strays.min() is some((alias, target)) { fail :unknown_target(alias, target) }
   targets
 }
 
+// Lists each alias once, with the entry at the end of its chain.
+fn Source.chain_ends(self, targets: Map<Id, Id>) -> List<(Id, Id)> fails InvalidTaxonomy<Id> {
+  proved require @is_sound_up_to(3), every id: Id { targets.get(id) == next(@aliases, id) }
+  proved require every pair in @aliases { @is_known(pair.1) }
+
+  claim if fails fault { @is_right_refusal(fault) }
+  claim if succeeds { @is_sound_up_to(4) and result.all_distinct(end => end.0) }
+  claim if succeeds {
+    every end in result {
+      @is_alias(end.0) and @current(end.0) == end.1 and @is_entry(end.1)
+    }
+  }
+
+  claim if succeeds {
+    every pair in @aliases {
+      any end in result { end.0 == pair.0 }
+    }
+  }
+
+  // The aliases form a forest of their own, whose roots are those that lead straight to an entry.
+  retired = Directory(@aliases.map(pair => pair.0))
+  prove every id: Id { retired.has(id) == @is_alias(id) }
+  links = retired.ids.map(alias => retired.find(targets[alias]))
+  proof lowest_loop_is_first(self, retired, links)
+  chains = index(links, retired, alias => :alias_loop(alias))
+
+  prove every node, alias in retired.ids {
+    chains.follow(node, chains.depth_of(node)) is some(root)
+      and chains.has(root)
+      and targets.get(retired.ids[root]) == @current(alias)
+      and not @is_alias(@current(alias))
+  } by {
+    chain_ends_at_root(@aliases, retired, links, chains, node, @aliases.size)
+  }
+
+  retired.ids.map(alias => {
+    last = chains.root(retired.node(alias)) catch _ { panic("each alias has a node") }
+    (alias, targets[retired.ids[last]])
+  })
+}
+
 // The forest that the rows describe, given their directory.
-pub fn forest_of<Id: Key + Ordered + Copy + Owned>(
-  rows: [(Id, Id?)],
-  entries: Directory<Id>,
-) -> Forest fails InvalidTaxonomy<Id> {
-  orphans = rows.filter_map(((id, link)) => {
+pub fn Source.forest(self, entries: Directory<Id>) -> Forest fails InvalidTaxonomy<Id> {
+  proved require @is_sound_up_to(4), @is_numbered_by(entries)
+
+  claim if fails fault { @is_right_refusal(fault) }
+  claim if succeeds { @is_sound() and result.size() == entries.ids.size }
+  claim if succeeds {
+    every row in @rows {
+      entries.find(row.0) is some(node) and @is_link_for(row, entries, result.link(node))
+    }
+  }
+
+  parents = @parents(entries)
+  prove are_numbered(@links(), entries, parents)
+  proof cycles_match(@links(), entries, parents)
+  index(parents, entries, id => :cycle(id))
+}
+
+// Each node's parent.
+fn Source.parents(self, entries: Directory<Id>) -> List<Int?> fails InvalidTaxonomy<Id> {
+  proved require @is_sound_up_to(4), @is_numbered_by(entries)
+
+  claim if fails fault { @is_right_refusal(fault) }
+  claim if succeeds { @is_sound_up_to(6) and result.size == entries.ids.size }
+  claim if succeeds {
+    every row in @rows {
+      entries.find(row.0) is some(node) and @is_link_for(row, entries, result[node])
+    }
+  }
+
+  orphans = @rows.filter_map(((id, link)) => {
     if link is some(parent) and not entries.has(parent) { (id, parent) } else { none }
   })
 
   if orphans.min() is some((id, parent)) { fail :unknown_parent(id, parent) }
 
+  prove every row in @rows {
+    if row.1 is some(parent) { entries.has(parent) }
+  }
+
+  prove @is_sound_up_to(5)
+
   // One row is kept for each entry, and any other has to mean the same.
-  links = rows.map(row => numbered(row, entries))
+  links = @rows.map(row => numbered(row, entries))
+  prove every i, row in @rows {
+    entries.find(row.0) == links[i].0
+      and entries.ids[links[i].0] == row.0
+      and @is_link_for(row, entries, links[i].1)
+  }
+
   var parents = List<Int?>.filled(entries.ids.size, none)
-  for (node, parent) in links { parents[node] = parent }
+  for done, (node, parent) in links {
+    invariant parents.size == entries.ids.size
+    invariant every i in 0..done {
+      any j in 0..done {
+        links[j].0 == links[i].0 and parents[links[i].0] == links[j].1
+      }
+    }
+
+    parents[node] = parent
+  }
 
   disputed = links.filter(((node, parent)) => parents[node] != parent).map(link => link.0)
   if disputed.min() is some(node) { fail :rows_disagree(entries.ids[node]) }
-
-  index(parents, entries, id => :cycle(id))
+  parents
 }
 
 // A row's node and its parent's. An entry that's its own parent is a root.

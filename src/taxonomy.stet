@@ -28,8 +28,24 @@ pub type Taxonomy<Id: Key + Ordered + Copy + Owned> {
 // in any order, and have repeats. This takes O(n log n) time.
 pub fn Taxonomy.new(rows: [(Id, Id?)], aliases: [(Id, Id)] = []) -> Taxonomy<Id>
     fails InvalidTaxonomy<Id> {
-  directory = source.directory_of(rows, aliases)
-  forest = source.forest_of(rows, directory)
+  spec given = Source { rows, aliases }
+
+  claim never panics
+  claim terminates
+  claim if max(rows.size, aliases.size) <= order.max_nodes { succeeds == given.is_sound() }
+  claim if fails fault { given.is_right_refusal(fault) }
+  claim if succeeds { given.is_numbered_by(result.directory) }
+  claim if succeeds {
+    every row in rows { result.link(row.0) == given.parent(row) }
+  }
+
+  claim if succeeds {
+    every pair in aliases { result.current_id(pair.0) == result.current_id(pair.1) }
+  }
+
+  lists = Source { rows, aliases }
+  directory = lists.directory()
+  forest = lists.forest(directory)
   Taxonomy { directory: Frozen.of(directory), forest }
 }
 
