@@ -1,5 +1,5 @@
 // Laws that take several calls, made as a user would make them.
-import ./ancestors { Forest, Skeleton, Taxonomy }
+import ./ancestors { Forest, Skeleton, Taxonomy, TaxonomySkeleton }
 
 // Ancestry and distances in a skeleton match the original.
 pub fn skeleton_agrees_with_forest(forest: Forest, chosen: [Int], a: Int, b: Int) -> Bool {
@@ -56,4 +56,35 @@ pub fn taxonomy_keeps_its_lists(rows: [(Text, Text?)], aliases: [(Text, Text)]) 
       taxonomy.current_id(id) == id
         and taxonomy.parent(id) == if above == id { none } else { above }
     })
+}
+
+// Ancestry and distances in a taxonomy's skeleton match the taxonomy.
+pub fn skeleton_agrees_with_taxonomy(
+  taxonomy: Taxonomy<Text>,
+  chosen: [Text],
+  a: Text,
+  b: Text,
+) -> Bool {
+  claim never panics
+  claim terminates
+  claim if succeeds { result }
+  claim if chosen.has(a) and chosen.has(b) and taxonomy.has_all(chosen) { succeeds }
+
+  skeleton = taxonomy.skeleton(chosen)
+  skeleton.member(a).node == taxonomy.current_id(a)
+    and skeleton.common_ancestor(a, b) == taxonomy.common_ancestor(a, b)
+    and skeleton.is_ancestor(a, b) == taxonomy.is_ancestor(a, b)
+    and skeleton.distance(a, b) == taxonomy.distance(a, b)
+}
+
+// With a closure that always returns, a taxonomy's `skeleton_with` only refuses an unknown id.
+pub fn taxonomy_skeleton_with_returns(
+  taxonomy: Taxonomy<Int>,
+  chosen: [Int],
+) -> TaxonomySkeleton<Int, Int> {
+  claim never panics
+  claim terminates
+  claim succeeds == taxonomy.has_all(chosen)
+
+  taxonomy.skeleton_with(chosen, (top, bottom) => min(top, bottom))
 }

@@ -29,3 +29,49 @@ spec fn Taxonomy.is_refusal_of(self, refusal: UnknownIds<Id>, given: [Id]) -> Bo
     and (every id in refusal.ids { given.has(id) and not @has(id) })
     and every id in given { @has(id) or refusal.ids.has(id) }
 }
+
+// Whether a skeleton is the forest's for a choice, with an id in place of each node. It says
+// nothing of the edges' summaries.
+pub spec fn Taxonomy.is_skeleton_of<Id, Summary: Owned>(
+  self,
+  skeleton: TaxonomySkeleton<Id, Summary>,
+  chosen: [Id],
+) -> Bool {
+  nodes = chosen.map(id => @node(id))
+  identical(skeleton.directory, @directory)
+    and (every node in nodes { 0 <= node < @forest.size() })
+    and @forest.is_skeleton_of(skeleton.numbered, nodes)
+    and every i, member in skeleton.numbered.members {
+      @is_named_member(member, skeleton.members[i])
+    }
+}
+
+spec fn Taxonomy.is_named_member<Id, Summary: Owned>(
+  self,
+  plain: Member<()>,
+  member: Member<Summary, Id>,
+) -> Bool {
+  member.node == @named(plain.node)
+    and member.is_chosen == plain.is_chosen
+    and member.level == plain.level
+    and member.edge?.parent == @named(plain.edge?.parent)
+    and member.edge?.length == plain.edge?.length
+}
+
+// Whether an id's entry is a member.
+pub spec fn TaxonomySkeleton.has(self, id: Id) -> Bool {
+  any member in @members { member.node == @directory.current(id) }
+}
+
+spec fn TaxonomySkeleton.node(self, id: Id) -> Int { @directory.find(id) else -1 }
+
+spec fn TaxonomySkeleton.named(self, node: Int?) -> Id? { try @directory.ids.get(try node) }
+
+// Whether a refusal names just the ids that aren't members, once each, and none by an alias.
+spec fn TaxonomySkeleton.is_refusal_of(self, refusal: NotInSkeleton<Id>, given: [Id]) -> Bool {
+  refusal.ids.all_distinct(id => id)
+    and (every named in refusal.ids {
+      any id in given { not @has(id) and named == (@directory.current(id) else id) }
+    })
+    and every id in given { @has(id) or refusal.ids.has(@directory.current(id) else id) }
+}

@@ -10,6 +10,8 @@ pub type TaxonomySkeleton<Id: Key + Ordered + Copy + Owned, Summary: Owned> {
   numbered: Skeleton<()>,  // The same members, in the same order.
   directory: Frozen<Directory<Id>>,
 }
+  where members.size == numbered.members.size
+    and every i, member in numbered.members { directory.ids.get(member.node) == members[i].node }
 
 // A skeleton's question fails with this if any of its ids aren't members, whether or not the
 // taxonomy has them. It has all of them, once each, in the order that they were given. An alias is
@@ -25,6 +27,17 @@ NotInSkeleton<Id: Owned + Shown> is Shown {
 // Builds the skeleton of some entries, which may repeat and be in any order. Its edges have a
 // length, and no other summary.
 pub fn Taxonomy.skeleton(self, chosen: [Id]) -> TaxonomySkeleton<Id, ()> fails UnknownIds<Id> {
+  claim never panics
+  claim terminates
+  claim succeeds == @has_all(chosen)
+  claim if fails refusal { @is_refusal_of(refusal, chosen) }
+  claim if succeeds { @is_skeleton_of(result, chosen) }
+  claim if succeeds {
+    every id in chosen { result.has(id) }
+  } by {
+    choice_is_kept(self, result, chosen)
+  }
+
   @skeleton_by_nodes(chosen, (_, _) => ())
 }
 
@@ -34,6 +47,15 @@ pub fn Taxonomy.skeleton_with<Id, Summary: Owned, E>(
   chosen: [Id],
   summary_of: fn(Id, Id) -> Summary fails E,
 ) -> TaxonomySkeleton<Id, Summary> fails UnknownIds<Id> | E {
+  claim if succeeds { @has_all(chosen) and @is_skeleton_of(result, chosen) }
+  claim if succeeds {
+    every member in result.members {
+      if member.edge is some(edge) {
+        summary_of(edge.parent, member.node) returns summary and identical(edge.summary, summary)
+      }
+    }
+  }
+
   @skeleton_by_nodes(chosen, (top, bottom) => summary_of(@id_of(top), @id_of(bottom)))
 }
 
@@ -43,6 +65,16 @@ fn Taxonomy.skeleton_by_nodes<Id, Summary: Owned, E>(
   chosen: [Id],
   summary_of: fn(Int, Int) -> Summary fails E,
 ) -> TaxonomySkeleton<Id, Summary> fails UnknownIds<Id> | E {
+  claim if succeeds { @has_all(chosen) and @is_skeleton_of(result, chosen) }
+  claim if succeeds {
+    every member in result.members {
+      if member.edge is some(edge) {
+        summary_of(@node(edge.parent), @node(member.node)) returns summary
+          and identical(edge.summary, summary)
+      }
+    }
+  }
+
   numbered = @ask(chosen, nodes => @forest.skeleton(nodes))
   members = numbered.members.map(member => {
     edge = member.edge.map(up => {
@@ -57,31 +89,72 @@ fn Taxonomy.skeleton_by_nodes<Id, Summary: Owned, E>(
 }
 
 // The members' ids, in the same order.
-pub fn TaxonomySkeleton.nodes(self) -> List<Id> { @members.map(member => member.node) }
+pub fn TaxonomySkeleton.nodes(self) -> List<Id> {
+  claim never panics
+  claim terminates
+  claim result.size == @members.size and every i, member in @members { result[i] == member.node }
+
+  @members.map(member => member.node)
+}
 
 // Where an id's entry is in `members`, or none if it's unknown or wasn't kept.
 pub fn TaxonomySkeleton.index_of(self, id: Id) -> Int? {
+  claim never panics
+  claim terminates
+  claim (result is not none) == @has(id)
+  claim if result is some(index) { @members.get(index)?.node == @directory.current(id) }
+
   @numbered.index_of(try @directory.find(id))
 }
 
 // This and the questions below fail for an id whose entry isn't a member.
 pub fn TaxonomySkeleton.member(self, id: Id) -> read Member<Summary, Id> fails NotInSkeleton<Id> {
+  claim never panics
+  claim terminates
+  claim succeeds == @has(id)
+  claim if fails refusal { @is_refusal_of(refusal, [id]) }
+  claim if succeeds {
+    result.node == @directory.current(id) and any member in @members { identical(result, member) }
+  }
+
   @members[@index_of(id) else fail @refusal([id])]
 }
 
 // The same as the taxonomy's answer. It follows the skeleton's edges, so its time grows with the
 // two members' levels.
 pub fn TaxonomySkeleton.common_ancestor(self, a: Id, b: Id) -> Id? fails NotInSkeleton<Id> {
+  claim never panics
+  claim terminates
+  claim succeeds == (@has(a) and @has(b))
+  claim if fails refusal { @is_refusal_of(refusal, [a, b]) }
+  claim if succeeds {
+    result == @named(@numbered.original.fork_of(@node(a), @node(b)))
+  }
+
   @directory.ids[try @ask(a, b, (x, y) => @numbered.common_ancestor(x, y))]
 }
 
 // Whether `ancestor` is at or above `id`, as it is in the taxonomy.
 pub fn TaxonomySkeleton.is_ancestor(self, ancestor: Id, id: Id) -> Bool fails NotInSkeleton<Id> {
+  claim never panics
+  claim terminates
+  claim succeeds == (@has(ancestor) and @has(id))
+  claim if fails refusal { @is_refusal_of(refusal, [ancestor, id]) }
+  claim if succeeds {
+    result == @numbered.original.is_above(@node(ancestor), @node(id))
+  }
+
   @ask(ancestor, id, (x, y) => @numbered.is_ancestor(x, y))
 }
 
 // The number of the taxonomy's edges between two members, or none if they're unrelated.
 pub fn TaxonomySkeleton.distance(self, a: Id, b: Id) -> Int? fails NotInSkeleton<Id> {
+  claim never panics
+  claim terminates
+  claim succeeds == (@has(a) and @has(b))
+  claim if fails refusal { @is_refusal_of(refusal, [a, b]) }
+  claim if succeeds { result == @numbered.original.distance_of(@node(a), @node(b)) }
+
   @ask(a, b, (x, y) => @numbered.distance(x, y))
 }
 
@@ -97,6 +170,8 @@ fn TaxonomySkeleton.ask<Id, Summary, Answer: Owned>(
 }
 
 fn TaxonomySkeleton.refusal(self, ids: [Id]) -> NotInSkeleton<Id> {
+  claim @is_refusal_of(result, ids)
+
   missing = ids.filter(id => @index_of(id) is none).map(id => @directory.current(id) else id)
   NotInSkeleton { ids: Set.of(missing).keys() }
 }
