@@ -88,3 +88,21 @@ pub fn taxonomy_skeleton_with_returns(
 
   taxonomy.skeleton_with(chosen, (top, bottom) => min(top, bottom))
 }
+
+// With a `combine` that always returns, so do a taxonomy's `summarize` and the questions after it.
+pub fn taxonomy_stretch_returns(taxonomy: Taxonomy<Int>, top: Int, bottom: Int) -> u32? {
+  claim never panics
+  claim terminates
+
+  taxonomy.summarize(id => u32.wrap(id), least).stretch(top, bottom)
+}
+
+pub fn summarized_taxonomy_skeleton_returns(
+  taxonomy: Taxonomy<Int>,
+  chosen: [Int],
+) -> TaxonomySkeleton<Int, u32> {
+  claim never panics
+  claim terminates
+
+  taxonomy.summarize(id => u32.wrap(id), least).skeleton(chosen)
+}

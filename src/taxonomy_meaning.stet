@@ -75,3 +75,20 @@ spec fn TaxonomySkeleton.is_refusal_of(self, refusal: NotInSkeleton<Id>, given: 
     })
     and every id in given { @has(id) or refusal.ids.has(@directory.current(id) else id) }
 }
+
+// This is true of whatever `summarize` returns. These four are as for a `SummarizedForest`.
+pub spec fn SummarizedTaxonomy.is_valid(self) -> Bool {
+  @numbered.is_valid() and identical(@numbered.forest, @taxonomy.forest)
+}
+
+pub spec fn SummarizedTaxonomy.value(self, id: Id) -> Summary? {
+  @numbered.value(@taxonomy.node(id))
+}
+
+pub spec fn SummarizedTaxonomy.combine(self) -> fn(Summary, Summary) -> Summary {
+  @numbered.combine()
+}
+
+pub spec fn SummarizedTaxonomy.summarizes(self, summary: Summary, top: Id, bottom: Id) -> Bool {
+  @numbered.summarizes(summary, @taxonomy.node(top), @taxonomy.node(bottom))
+}

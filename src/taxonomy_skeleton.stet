@@ -76,14 +76,21 @@ fn Taxonomy.skeleton_by_nodes<Id, Summary: Owned, E>(
   }
 
   numbered = @ask(chosen, nodes => @forest.skeleton(nodes))
-  members = numbered.members.map(member => {
+  var members = List<Member<Summary, Id>>()
+  members.reserve_exact(numbered.members.size)
+  for i, member in numbered.members {
+    invariant members.size == i
+    invariant every j in 0..i { @is_named_member(numbered.members[j], members[j]) }
+
+    proof edge_is_a_stretch(@forest, numbered.members, i)
     edge = member.edge.map(up => {
       summary = summary_of(up.parent, member.node)
       Edge { parent: @id_of(up.parent), length: up.length, summary }
     })
 
-    Member { node: @id_of(member.node), is_chosen: member.is_chosen, level: member.level, edge }
-  })
+    node = @id_of(member.node)
+    members.push(Member { node, is_chosen: member.is_chosen, level: member.level, edge })
+  }
 
   TaxonomySkeleton { members, numbered, directory: @directory }
 }
