@@ -1,5 +1,7 @@
 // Laws that take several calls, made as a user would make them.
 import ./ancestors { Forest, Skeleton, Taxonomy, TaxonomySkeleton }
+import ./src/order
+import ./src/source { Source }
 
 // Ancestry and distances in a skeleton match the original.
 pub fn skeleton_agrees_with_forest(forest: Forest, chosen: [Int], a: Int, b: Int) -> Bool {
@@ -105,4 +107,55 @@ pub fn summarized_taxonomy_skeleton_returns(
   claim terminates
 
   taxonomy.summarize(id => u32.wrap(id), least).skeleton(chosen)
+}
+
+// An alias gives just the answers that its entry does.
+pub fn alias_agrees_with_entry(
+  taxonomy: Taxonomy<Int>,
+  alias: Int,
+  other: Int,
+  steps: Int,
+) -> Bool {
+  claim if succeeds { result }
+  claim if taxonomy.has(other) { succeeds }
+
+  entry = taxonomy.current_id(alias) else return true
+  taxonomy.current_id(entry) == entry
+    and taxonomy.depth(alias) == taxonomy.depth(entry)
+    and taxonomy.ancestor(alias, steps) == taxonomy.ancestor(entry, steps)
+    and taxonomy.common_ancestor(alias, other) == taxonomy.common_ancestor(entry, other)
+    and taxonomy.is_ancestor(alias, other) == taxonomy.is_ancestor(entry, other)
+    and taxonomy.distance(alias, other) == taxonomy.distance(entry, other)
+}
+
+// If some lists are refused, so are the same lists in another order, and for the same fault.
+pub fn order_keeps_refusal(a: Source<Int>, b: Source<Int>) -> Bool {
+  proved require a.is_reordered_as(b), max(a.rows.size, a.aliases.size) <= order.max_nodes
+
+  claim result
+
+  _ = Taxonomy(a.rows, a.aliases) catch fault {
+    proof source.order_keeps_meaning(a, b)
+    proof source.order_keeps_refusal(a, b, fault)
+    _ = Taxonomy(b.rows, b.aliases) catch other { return other == fault }
+    return false
+  }
+
+  true
+}
+
+// If they're accepted, each id has the same entry and the same parent in either order.
+pub fn order_keeps_links(a: Source<Int>, b: Source<Int>, id: Int) -> Bool {
+  proved require a.is_reordered_as(b)
+
+  claim succeeds and result
+
+  first = Taxonomy(a.rows, a.aliases) catch _ { return true }
+  second = Taxonomy(b.rows, b.aliases) catch _ { return true }
+  proof source.order_keeps_meaning(a, b)
+  entry = first.current_id(id) else return second.current_id(id) is none
+  prove a.is_entry(entry) and second.current_id(id) == entry
+  prove every row in a.rows { b.rows.has(row) and a.parent(row) == b.parent(row) }
+  prove first.link(entry) == second.link(entry)
+  second.current_id(id) == entry and first.parent(id) == second.parent(id)
 }

@@ -1,6 +1,6 @@
 // Checks a taxonomy's rows and aliases, and turns them into a numbered forest.
 
-part source_meaning, source_lemmas
+part source_meaning, source_lemmas, reorder_lemmas
 
 import ../ancestors { Forest }
 import ./directory { Directory, label }
@@ -47,7 +47,18 @@ pub fn Source.directory(self) -> Directory<Id> fails InvalidTaxonomy<Id> {
   prove every id: Id { entries.has(id) == @is_entry(id) }
   ends = @chain_ends(@targets(entries))
   proof aliases_agree_with_targets(self)
-  entries.with_aliases(ends.map(((alias, entry)) => (alias, entries.node(entry))))
+  spec own = entries
+  names = entries.with_aliases(ends.map(((alias, entry)) => (alias, entries.node(entry))))
+  prove every end in ends { names.current(end.0) == end.1 }
+  prove every id: Id {
+    if not @is_alias(id) { names.find(id) == own.find(id) and @current(id) == id }
+  }
+
+  prove every id: Id {
+    if @is_alias(id) { names.current(id) == @current(id) and @current(id) != id }
+  }
+
+  names
 }
 
 // Each alias's own target.

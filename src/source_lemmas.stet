@@ -92,7 +92,7 @@ proof fn chain_ends_at_root<Id: Key + Ordered + Copy + Owned>(
   }
 }
 
-proof fn chain_stays_ended<Id: Equal + Copy>(links: [(Id, Id)], id: Id, limit: Int) {
+proof fn chain_stays_ended<Id: Ordered + Copy>(links: [(Id, Id)], id: Id, limit: Int) {
   require limit >= 0
 
   claim if next(links, chain_end(links, id, limit)) is none {

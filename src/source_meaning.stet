@@ -123,27 +123,33 @@ pub spec fn Source.is_link_for(self, row: (Id, Id?), names: Directory<Id>, link:
   }
 }
 
+// Whether two sources have the same rows and the same aliases, in any order.
+pub spec fn Source.is_reordered_as(self, other: Source<Id>) -> Bool {
+  is_permutation(@rows, other.rows) and is_permutation(@aliases, other.aliases)
+}
+
 // The rest follow a list of links, each from one id to another.
 
-spec fn next<Id: Equal + Copy>(links: [(Id, Id)], id: Id) -> Id? {
+// If an id has several links, this takes the lowest, so that their order doesn't matter.
+spec fn next<Id: Ordered + Copy>(links: [(Id, Id)], id: Id) -> Id? {
   claim if result is some(target) {
-    links.has((id, target))
+    links.has((id, target)) and every link in links { link.0 != id or target <= link.1 }
   } else {
     every link in links { link.0 != id }
   }
 
-  links[try links.find_where(link => link.0 == id)].1
+  links.filter(link => link.0 == id).min()?.1
 }
 
-spec fn follow<Id: Equal + Copy>(links: [(Id, Id)], id: Id, steps: Int) -> Id? {
+spec fn follow<Id: Ordered + Copy>(links: [(Id, Id)], id: Id, steps: Int) -> Id? {
   if steps <= 0 { id } else { follow(links, try next(links, id), steps - 1) }
 }
 
-spec fn leads_back<Id: Equal + Copy>(links: [(Id, Id)], id: Id) -> Bool {
+spec fn leads_back<Id: Ordered + Copy>(links: [(Id, Id)], id: Id) -> Bool {
   any steps: Int { steps > 0 and follow(links, id, steps) == id }
 }
 
-spec fn chain_end<Id: Equal + Copy>(links: [(Id, Id)], id: Id, limit: Int) -> Id {
+spec fn chain_end<Id: Ordered + Copy>(links: [(Id, Id)], id: Id, limit: Int) -> Id {
   if limit > 0 and next(links, id) is some(target) {
     chain_end(links, target, limit - 1)
   } else {
