@@ -135,7 +135,6 @@ pub fn order_keeps_refusal(a: Source<Int>, b: Source<Int>) -> Bool {
   claim result
 
   _ = Taxonomy(a.rows, a.aliases) catch fault {
-    proof source.order_keeps_meaning(a, b)
     proof source.order_keeps_refusal(a, b, fault)
     _ = Taxonomy(b.rows, b.aliases) catch other { return other == fault }
     return false

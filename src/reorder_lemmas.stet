@@ -55,10 +55,9 @@ proof fn order_keeps_fault<Id: Key + Ordered + Copy + Owned>(
   claim if a.has_fault(fault) { b.has_fault(fault) }
 
   order_keeps_meaning(a, b)
-  prove (every row in a.rows { b.rows.has(row) }) and every row in b.rows { a.rows.has(row) }
-  prove every row in a.rows { a.parent(row) == b.parent(row) }
-  prove have_same_links(a.aliases, b.aliases)
   prove have_same_links(a.links(), b.links())
+
+  // Only these two kinds take an induction.
   if fault is :alias_loop(id) { same_links_loop_alike(a.aliases, b.aliases, id) }
   if fault is :cycle(id) { same_links_loop_alike(a.links(), b.links(), id) }
 }
@@ -78,7 +77,4 @@ pub proof fn order_keeps_refusal<Id: Key + Ordered + Copy + Owned>(
   } by {
     order_keeps_fault(b, a, other)
   }
-
-  order_keeps_meaning(a, b)
-  order_keeps_fault(a, b, fault)
 }

@@ -197,7 +197,21 @@ fn Source.parents(self, entries: Directory<Id>) -> List<Int?> fails InvalidTaxon
     parents[node] = parent
   }
 
+  prove every i, row in @rows {
+    every j in 0..links.size {
+      if links[i].0 == links[j].0 and links[i].1 != links[j].1 { @has_fault(:rows_disagree(row.0)) }
+    }
+  }
+
+  prove every link in links {
+    if parents[link.0] != link.1 { @has_fault(:rows_disagree(entries.ids[link.0])) }
+  }
+
   disputed = links.filter(((node, parent)) => parents[node] != parent).map(link => link.0)
+  prove every id: Id {
+    if @has_fault(:rows_disagree(id)) { entries.find(id) is some(node) and disputed.has(node) }
+  }
+
   if disputed.min() is some(node) { fail :rows_disagree(entries.ids[node]) }
   parents
 }

@@ -12,6 +12,5 @@ proof fn choice_is_kept<Id: Key + Ordered + Copy + Owned, Summary: Owned>(
   claim every i, id in chosen { skeleton.has(id) } by {
     prove chosen.map(other => taxonomy.node(other))[i] == taxonomy.node(id)
     prove taxonomy.forest.fork_of(taxonomy.node(id), taxonomy.node(id)) == taxonomy.node(id)
-    prove skeleton.numbered.has(taxonomy.node(id))
   }
 }
