@@ -190,19 +190,28 @@ Summaries:
 - `stretch` fails unless its first node is at or above its second, and for no other reason. Its `UnknownNode` names one of the two that doesn't exist, and if both do, its `NotAnAncestor` names them.
 - Those values are what `value_of` returns, and `skeleton_with` gives each edge what your closure returns for its two ends. This covers closures that have no side effects.
 
+Taxonomies, in the terms of [src/source_meaning.stet](src/source_meaning.stet):
+- `Taxonomy(rows, aliases)` accepts exactly the lists that have none of the seven faults, within the size limit. Apart from `:too_many_ids`, a refusal names a real fault, of the first kind that applies, with the lowest ids.
+- Each entry is its own current id, each alias's is the entry at the end of its chain, and no other id has one. Each entry has the parent that its rows mean.
+- Each question about ancestors and paths gives the answer that a `Forest` with those links does, in current ids. So all that's said above holds for it too, and an alias gets its entry's answers. The question fails exactly when it has unknown ids, and names all of them and no others, once each.
+- A skeleton is that forest's, in current ids, and so are its summaries and those of `stretch`. Its own questions agree with the taxonomy's. They fail for just the ids that it doesn't hold, and name all of them, once each.
+- Reordering the rows and aliases changes no refusal, no current id and no parent.
+
 Panics:
 - `Forest(parents)`, the questions above, `Forest.skeleton` and a skeleton's methods always finish, and never panic, unless memory runs out.
-- Your own functions may panic, as a sum does if it overflows. So for `summarize` and a `SummarizedForest`'s methods, that's [proved](proved.stet) with one `combine` that can't, a minimum. For `skeleton_with`, it's proved with one closure that can't, and with that closure it only refuses a node that doesn't exist.
+- So do `Taxonomy(rows, aliases)` and the same calls on a taxonomy and its skeletons.
+- Your own functions may panic, as a sum does if it overflows. So for `summarize` and a `SummarizedForest`'s methods, that's [proved](proved.stet) with one `combine` that can't, a minimum. For `skeleton_with`, it's proved with one closure that can't, and with that closure it only refuses a node that doesn't exist. The same goes for a taxonomy's.
 - If your program says `must not panic`, call `summarize` and a `SummarizedForest`'s methods from a function that says `claim never panics`, as [proved.stet](proved.stet) does. That proves it for your own `combine`.
 
-**Where the proofs stop.** Skeletons and summaries are generic. Their proofs are checked for plain skeletons, for summaries that are Ints or u32s, and for the closures in this repository. A skeleton's own methods never read a summary, and are only checked for plain skeletons, apart from `nodes`, which is checked for Ints. To prove them for your own, put a claim on a function of yours that calls the package.
+**Where the proofs stop.** Skeletons and summaries are generic. Their proofs are checked for plain skeletons, for summaries that are Ints or u32s, and for the closures in this repository. A skeleton's own methods never read a summary, and are only checked for plain skeletons, apart from `nodes`, which is checked for Ints. Building a taxonomy is checked for both Int and Text ids, and each of its other calls for at least one of the two. Reordering is checked for Ints. To prove any of these for your own types, put a claim on a function of yours that calls the package.
 
-**Checked each time an index is built,** as well as proved: that the order it chose for the nodes is depth first, and has each node once.
+**Checked each time an index is built,** as well as proved: that the order it chose for the nodes is depth first, and has each node once. A taxonomy also checks that each of its ids leads back to its own node, and its skeletons that each member has the right id.
 
 **Only tested:**
-- The order of a skeleton's trees, and of the branches under a node.
+- The order of a skeleton's trees, and of the branches under a node. For a taxonomy, also that reordering the rows and aliases doesn't change it, or any summary.
+- The order of the ids in an `UnknownIds` or a `NotInSkeleton`, which ids a taxonomy's `skeleton_with` names, and a taxonomy's `size`.
 - Which node an `UnknownNode` names, apart from those of `stretch` and `member`, and the wording of each failure.
 - That `value_of` and `skeleton_with`'s closure are called once for each edge, and that their failures are passed on.
-- That a climb through the index takes O(log n) steps, and that a long stretch takes few calls of `combine`. The other times under Speed are only measured.
+- That a climb through the index takes O(log n) steps, and that a long stretch takes few calls of `combine`. The other times under Speed are only measured, as is that a taxonomy's questions and skeletons don't scan or copy it.
 
-The tests also compare the package with a [plain model](tests/model.stet), on random forests of each shape, with groups and choices of dozens of nodes, and apart from summaries and groups, on every forest of up to four nodes. [A script](test/million_nodes.stet) checks common ancestors, paths, skeletons and summaries on a million nodes.
+The tests also compare the package with a [plain model](tests/model.stet), on random forests of each shape, with groups and choices of dozens of nodes, and apart from summaries and groups, on every forest of up to four nodes. [A script](test/million_nodes.stet) checks common ancestors, paths, skeletons and summaries on a million nodes. Taxonomies are compared with the same model, with both kinds of id, and their refusals with [a second one](tests/taxonomy_model.stet). [Another script](test/million_rows.stet) indexes and refuses a million rows.

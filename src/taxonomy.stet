@@ -53,7 +53,13 @@ pub fn Taxonomy.new(rows: [(Id, Id?)], aliases: [(Id, Id)] = []) -> Taxonomy<Id>
 pub fn Taxonomy.size(self) -> Int { @forest.size() }
 
 // The id of the entry that an alias stands for, or an entry's own. Returns none for an unknown id.
-pub fn Taxonomy.current_id(self, id: Id) -> Id? { @directory.current(id) }
+pub fn Taxonomy.current_id(self, id: Id) -> Id? {
+  claim never panics
+  claim terminates
+  claim result == @named(@node(id))
+
+  @directory.current(id)
+}
 
 // The number of edges between an entry and its root.
 pub fn Taxonomy.depth(self, id: Id) -> Int fails UnknownIds<Id> {
