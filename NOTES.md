@@ -20,9 +20,4 @@
 - A skeleton's order depends only on the forest and on which nodes were chosen. Its trees go by their roots' numbers. Under each node of the forest, the branch with the most nodes goes first, and ties and the other branches go by the child's number.
 - A taxonomy's skeleton has the same order, with ids in place of node numbers. Aliases don't count toward a branch's size.
 - An empty choice gives an empty skeleton, and isn't refused.
-- A taxonomy's ids are all whole numbers, ordered by value, or all text, matched exactly and ordered by its bytes. An entry with no parent, or that's its own parent, is a root.
-- An alias stands for the entry at the end of its chain, as a row's parent, in a choice and in every question. Answers use current ids.
-- A repeated alias pair counts once. So do rows for one id that mean the same parent, or that all make it a root.
-- Bad rows and aliases are refused for the first of these that applies, naming the lowest id with that fault, and the lowest missing id that it gives: an alias with a row, an alias with two targets as written, an alias with an unknown target, an alias on a loop, an entry with an unknown parent, an entry whose rows disagree, an entry on a cycle.
-- A question with unknown ids is refused, and names all of them, once each, in the order given. A taxonomy's skeleton does the same for ids that it doesn't hold, with a failure of its own.
 - A million rows and 100,000 aliases are indexed or refused in a few seconds. Afterwards, no question or skeleton scans or copies the whole taxonomy.

@@ -162,7 +162,7 @@ These times are from [bench/main.stet](bench/main.stet), for a million nodes in 
 | An ancestor at a height | 10 to 70 ns |
 | A skeleton of 50 nodes, with summaries | 10 to 40 µs |
 
-A taxonomy sorts its ids, so indexing takes O(n log n) time. In [test/million_rows.stet](test/million_rows.stet), a million shuffled rows and a chain of 100,000 aliases took about 0.4 s as numbers, and 1.2 s as text. A question then adds a hash lookup for each id. A taxonomy's skeleton shares the table of ids, without copying it, and keeps it in memory for as long as the skeleton lasts.
+A taxonomy sorts its ids, so indexing takes O(n log n) time. In [test/million_rows.stet](test/million_rows.stet), a million shuffled rows and a chain of 100,000 aliases took about 0.5 s as numbers, and 1.3 s as text. A question then adds a hash lookup for each id. A taxonomy's skeleton shares the table of ids, without copying it, and keeps it in memory for as long as the skeleton lasts.
 
 ## What's proved, and what's tested
 **Proved** for every forest, in terms of following the given parent links one at a time. [src/meaning.stet](src/meaning.stet) defines those terms, and [src/order.stet](src/order.stet) says what a valid forest is.
@@ -193,7 +193,7 @@ Summaries:
 Taxonomies, in the terms of [src/source_meaning.stet](src/source_meaning.stet):
 - `Taxonomy(rows, aliases)` accepts exactly the lists that have none of the seven faults, within the size limit. Apart from `:too_many_ids`, a refusal names a real fault, of the first kind that applies, with the lowest ids.
 - Each entry is its own current id, each alias's is the entry at the end of its chain, and no other id has one. Each entry has the parent that its rows mean.
-- Each question about ancestors and paths gives the answer that a `Forest` with those links does, in current ids. So all that's said above holds for it too, and an alias gets its entry's answers. The question fails exactly when it has unknown ids, and names all of them and no others, once each.
+- Each question about ancestors and paths gives the answer that a `Forest` with those links does, in current ids. So what's said above of those answers holds here too, and an alias gets its entry's answers. The question fails exactly when it has unknown ids, and names all of them and no others, once each.
 - A skeleton is that forest's, in current ids, and so are its summaries and those of `stretch`. Its own questions agree with the taxonomy's. They fail for just the ids that it doesn't hold, and name all of them, once each.
 - Reordering the rows and aliases changes no refusal, no current id and no parent.
 
