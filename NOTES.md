@@ -1,6 +1,6 @@
 # Notes
 ## Open questions about the spec
-- **When a taxonomy's skeleton refuses an alias, which id does it name?** The entry's current id, as a refused stretch does, so that an alias is treated just as its entry is. Asked about 70 and 9606, where 70 → 9606 and 9606 wasn't kept, it names 9606 once. Naming ids as they were written would make them easier to find in the question.
+- **Should a dropped node leave even if it's still the fork between chosen nodes that remain?** The ticket says that a dropped node leaves, but rules 4 and 5 need that fork, and they outrank it. So it stays, and is no longer chosen. Dropping 500 from the skeleton of 500, 9598 and 9606 leaves 500 as their fork, since without it the two would be called unrelated. For the same rule 4, a fork that's no longer between chosen nodes leaves, though it wasn't listed.
 
 ## Rules that must always hold
 1. The common ancestor that I'm given is above both of my nodes, and no deeper node is.
@@ -14,6 +14,9 @@
 9. A taxonomy gives the answers that I'd get by following my rows by hand, and an alias gives just the answers that its entry does.
 10. The order of my rows and aliases changes no answer, no skeleton and no refusal.
 11. Sound rows and aliases are always accepted, and a refusal names a real fault, in my own ids.
+12. After I drop nodes from a skeleton, rules 4 to 6 hold for the chosen nodes that remain. So a joined edge's length and summary cover its whole stretch: each edge once, in order.
+13. Dropping several different chosen nodes at once gives the same as dropping them one at a time, in any order.
+14. Dropping leaves the skeleton that I started from unchanged.
 
 ## Other rules
 - If a list of parents has several faults, an unknown parent is reported before a cycle, and the lowest-numbered node with that fault is named.
@@ -21,3 +24,4 @@
 - A taxonomy's skeleton has the same order, with ids in place of node numbers. Aliases don't count toward a branch's size.
 - An empty choice gives an empty skeleton, and isn't refused.
 - A million rows and 100,000 aliases are indexed or refused in a few seconds. Afterwards, no question or skeleton scans or copies the whole taxonomy.
+- Dropping from a skeleton of a million members takes a few seconds at most, and its time never depends on the size of the forest or the taxonomy.
