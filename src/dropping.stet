@@ -1,0 +1,49 @@
+// Smaller skeletons, made from a skeleton alone by taking some nodes out of its choice.
+
+part of ancestors
+
+// The skeleton of the chosen nodes that aren't in a list, which may repeat and be in any order. So
+// a dropped node stays if it's a fork between those that remain, and any other fork leaves. Its
+// edges have a length, and no other summary. This fails for the first node that isn't a member, and
+// takes time that's linear in the members and the list.
+pub fn Skeleton.dropping(self, dropped: [Int]) -> Skeleton<()> fails UnknownNode {
+  chosen = @still_chosen(dropped)
+  kept = @with_forks(chosen)
+
+  var members = List<Member<()>>(), indexes = Map<Int, Int>()
+  members.reserve_exact(kept.size)
+  is_chosen = Set.of(chosen)
+  for i, node in kept {
+    // Where a member forks from the one before it is the nearest member above it.
+    above = if i == 0 { none } else { @common_ancestor(kept[i - 1], node) }
+    edge = above.map(parent => {
+      length = @distance(parent, node) else panic("a node is related to its ancestor")
+      Edge { parent, length, summary: () }
+    })
+
+    level = if above is some(parent) { members[indexes[parent]].level + 1 } else { 0 }
+    indexes[node] = i
+    members.push(Member { node, is_chosen: is_chosen.has(node), level, edge })
+  }
+
+  Skeleton { members, indexes, original: @original }
+}
+
+// The chosen nodes that aren't dropped, in the members' order.
+fn Skeleton.still_chosen(self, dropped: [Int]) -> List<Int> fails UnknownNode {
+  gone = Set.of(dropped.map(node => @member(node).node))
+  @members.filter_map(member => {
+    if member.is_chosen and not gone.has(member.node) { member.node } else { none }
+  })
+}
+
+// Given some members in order, returns them and their forks, as `Chains.with_forks` does. The order
+// is depth first, so the walks between neighbors cross each edge at most twice in all.
+fn Skeleton.with_forks(self, chosen: [Int]) -> List<Int> fails UnknownNode {
+  var kept = Set.of(chosen)
+  for i in 1..chosen.size {
+    if @common_ancestor(chosen[i - 1], chosen[i]) is some(fork) { kept.add(fork) }
+  }
+
+  @nodes().filter(node => kept.has(node))
+}
