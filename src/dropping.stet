@@ -29,6 +29,19 @@ pub fn Skeleton.dropping(self, dropped: [Int]) -> Skeleton<()> fails UnknownNode
   Skeleton { members, indexes, original: @original }
 }
 
+// The same, but keeps the edges' summaries. Where edges become one, `combine(upper, lower)` joins
+// theirs. As for `summarize`, it has to be associative, but needn't be commutative.
+pub fn Skeleton.dropping_with<Summary: Owned + Copy>(
+  self,
+  dropped: [Int],
+  take combine: fn(Summary, Summary) -> Summary,
+) -> Skeleton<Summary> fails UnknownNode {
+  combiner = Combiner { combine }
+  with_summaries(@dropping(dropped), (top, bottom) => {
+    combiner.join_edges(@members, @way_down(top, bottom))
+  })
+}
+
 // The chosen nodes that aren't dropped, in the members' order.
 fn Skeleton.still_chosen(self, dropped: [Int]) -> List<Int> fails UnknownNode {
   gone = Set.of(dropped.map(node => @member(node).node))
@@ -46,4 +59,43 @@ fn Skeleton.with_forks(self, chosen: [Int]) -> List<Int> fails UnknownNode {
   }
 
   @nodes().filter(node => kept.has(node))
+}
+
+// The indexes of the members from `top` down to `bottom`, including both.
+fn Skeleton.way_down(self, top: Int, bottom: Int) -> List<Int> {
+  var at = @indexes[bottom], way: List<Int> = [at]
+  while @members[at].node != top {
+    at = @indexes[@members[at].edge?.parent else panic("the top is above the bottom")]
+    way.push(at)
+  }
+
+  way.reverse()
+  way
+}
+
+// The summary of some edges in a row, which start `top` steps along a way.
+type Run<Summary: Owned> { top: Int, summary: Summary }
+
+// Joins the summaries along a way down. Runs of the same length are joined first, since adding one
+// edge at a time would take quadratic time for a summary that grows, such as text.
+fn Combiner.join_edges<Summary, Node: Owned>(
+  self,
+  members: [Member<Summary, Node>],
+  way: [Int],
+) -> Summary {
+  var runs = List<Run<Summary>>()
+  for bottom in 1..way.size {
+    edge = members[way[bottom]].edge else panic("a member that's below another has an edge")
+    var top = bottom - 1, summary = edge.summary
+    while runs.last() is some(upper)
+        and (bottom == way.size - 1 or top - upper.top == bottom - top) {
+      summary = @join(upper.summary, summary)
+      top = upper.top
+      _ = runs.pop()
+    }
+
+    runs.push(Run { top, summary })
+  }
+
+  (runs.pop() else panic("a way has an edge")).summary
 }

@@ -89,7 +89,21 @@ pub fn Forest.skeleton_with<Summary: Owned, E>(
     }
   }
 
-  Skeleton { members: plain, indexes, original } = @skeleton(chosen)
+  plain = @skeleton(chosen)
+  spec shape = plain.members
+  skeleton = with_summaries(plain, summary_of)
+  proof summaries_keep_choice(self, skeleton.members, shape, chosen)
+  skeleton
+}
+
+// Gives each edge of a skeleton the summary for its two ends.
+fn with_summaries<Summary: Owned, E>(
+  take skeleton: Skeleton<()>,
+  summary_of: fn(Int, Int) -> Summary fails E,
+) -> Skeleton<Summary> fails E {
+  claim if succeeds { have_same_shape(result.members, (old skeleton).members) }
+
+  Skeleton { members: plain, indexes, original } = take skeleton
   var members = List<Member<Summary>>()
   members.reserve_exact(plain.size)
   for i, member in plain {
@@ -98,7 +112,7 @@ pub fn Forest.skeleton_with<Summary: Owned, E>(
     // Only the summaries change.
     invariant every j in 0..i { has_same_shape(members[j], plain[j]) }
 
-    proof edge_is_a_stretch(self, plain, i)
+    proof edge_is_a_stretch(original, plain, i)
     edge = member.edge.map(up => {
       Edge { parent: up.parent, length: up.length, summary: summary_of(up.parent, member.node) }
     })
@@ -111,7 +125,7 @@ pub fn Forest.skeleton_with<Summary: Owned, E>(
     })
   }
 
-  proof summaries_keep_shape(self, members, plain, chosen)
+  proof summaries_keep_shape(original, members, plain)
   Skeleton { members, indexes, original }
 }
 

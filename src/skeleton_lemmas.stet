@@ -212,26 +212,22 @@ spec fn has_same_shape<Summary: Owned>(member: Member<Summary>, plain: Member<()
     and member.edge?.length == plain.edge?.length
 }
 
+spec fn have_same_shape<Summary: Owned>(members: [Member<Summary>], plain: [Member<()>]) -> Bool {
+  members.size == plain.size and every i in 0..plain.size { has_same_shape(members[i], plain[i]) }
+}
+
+// A user's program may prove these two again for its own types, so the steps are spelled out.
 proof fn summaries_keep_shape<Summary: Owned>(
   forest: Forest,
   members: [Member<Summary>],
   plain: [Member<()>],
-  chosen: [Int],
 ) {
-  require forest.are_members_for(plain, chosen), forest.is_matched_by(plain)
-  require members.size == plain.size,
-    every i in 0..plain.size { has_same_shape(members[i], plain[i]) }
+  require forest.is_matched_by(plain), have_same_shape(members, plain)
 
-  claim forest.are_members_for(members, chosen) and forest.is_matched_by(members)
+  claim forest.is_matched_by(members)
 
   prove members.map(member => member.node) == plain.map(member => member.node)
   prove every node: Int { is_member(node, members) == is_member(node, plain) }
-
-  // A user's program may prove this again for its own types, so the steps are spelled out.
-  prove forest.are_members_for(members, chosen) by {
-    unfold forest.are_members_for(plain, chosen)
-    unfold forest.are_members_for(members, chosen)
-  }
 
   // An edge is true or not by its parent and its length alone.
   prove forest.is_matched_by(members) by {
@@ -241,5 +237,22 @@ proof fn summaries_keep_shape<Summary: Owned>(
     }
 
     unfold forest.is_matched_by(members)
+  }
+}
+
+proof fn summaries_keep_choice<Summary: Owned>(
+  forest: Forest,
+  members: [Member<Summary>],
+  plain: [Member<()>],
+  chosen: [Int],
+) {
+  require forest.are_members_for(plain, chosen), have_same_shape(members, plain)
+
+  claim forest.are_members_for(members, chosen)
+
+  prove every node: Int { is_member(node, members) == is_member(node, plain) }
+  prove forest.are_members_for(members, chosen) by {
+    unfold forest.are_members_for(plain, chosen)
+    unfold forest.are_members_for(members, chosen)
   }
 }

@@ -1,4 +1,4 @@
-import ancestors { Forest, Skeleton, UnknownNode }
+import ancestors { Forest, UnknownNode }
 import random
 import ./model
 import ./samples { Shape, two_trees }
@@ -84,4 +84,74 @@ test "so do drops from larger skeletons" (shape: Shape, size: u8, seed: Int) {
   nodes = model.skeleton_nodes(parents, chosen).keys()
   dropped = List.filled_by(rng.below(2 * nodes.size), _ => nodes[rng.below(nodes.size)])
   check_drop(parents, chosen, dropped)
+}
+
+fn add(upper: Int, lower: Int) -> Int { upper + lower }
+fn end_to_end(upper: Text, lower: Text) -> Text { upper + lower }
+
+// With these two, a summary lists its edges by their lower ends.
+fn alone(node: Int) -> List<Int> { [node] }
+fn joined(upper: List<Int>, lower: List<Int>) -> List<Int> { upper + lower }
+
+test "summaries are joined, upper first" {
+  skeleton = Forest(line).summarize(node => "{node}", end_to_end).skeleton([0, 2, 3, 5])
+  smaller = skeleton.dropping_with([3, 2], end_to_end)
+  expect smaller.nodes() == [0, 5]
+  expect smaller.member(5).edge is some(edge)
+    and edge.parent == 0
+    and edge.length == 5
+    and edge.summary == "12345"
+  expect skeleton.dropping_with([0, 2, 3, 5], end_to_end).members.is_empty()
+  expect skeleton.dropping_with([2, 4, 1], end_to_end) fails UnknownNode { node: 4 }
+  expect skeleton.member(5).edge?.summary == "45"
+}
+
+test "a joined edge has each of its edges once, in order, however many there are" {
+  length = each(1..=70)
+  nodes = List.filled_by(length + 1, node => node)
+  parents = List<Int?>.filled_by(nodes.size, node => if node == 0 { none } else { node - 1 })
+  skeleton = Forest(parents).skeleton_with(nodes, (_, bottom) => alone(bottom))
+  expect skeleton.dropping_with(nodes[1..length], joined).member(length).edge?.summary == nodes[1..]
+}
+
+test "edges that leave the skeleton aren't joined, so their sum can't overflow" {
+  skeleton = Forest(line).skeleton_with([0, 1, 2, 3, 4, 5], (_, _) => Int.max_value())
+  smaller = skeleton.dropping_with([0, 1, 4, 5], add)
+  expect smaller.nodes() == [2, 3] and smaller.member(3).edge?.summary == Int.max_value()
+}
+
+fn if_three(node: Int) -> Int? {
+  if node == 3 { node } else { none }
+}
+
+fn first_known(upper: Int?, lower: Int?) -> Int? { upper else lower }
+
+test "a joined summary may itself be optional" {
+  skeleton = Forest(line).skeleton_with([0, 1, 2, 3], (_, bottom) => if_three(bottom))
+  expect skeleton.dropping_with([1, 2], first_known).member(3).edge is some(edge)
+    and edge.summary == 3
+  expect skeleton.dropping_with([1], first_known).member(2).edge is some(edge)
+    and edge.summary is none
+}
+
+test "dropping at once or in turn gives the model's summaries" (shape: Shape, size: u8, seed: Int) {
+  parents = samples.forest(shape, Int(size) + 1, seed)
+  var rng = random.new(seed)
+  chosen = Set.of(samples.pick(edit rng, parents, 40)).keys()
+  var dropped = copy chosen[..rng.below(chosen.size + 1)]
+  skeleton = Forest(parents).summarize(alone, joined).skeleton(chosen)
+  at_once = skeleton.dropping_with(dropped, joined)
+
+  expect at_once.nodes() == Forest(parents).skeleton(chosen[dropped.size..]).nodes()
+  for member in at_once.members {
+    if member.edge is some(edge) {
+      expect model.path(parents, edge.parent, member.node) == [edge.parent] + edge.summary
+      expect edge.length == edge.summary.size
+    }
+  }
+
+  rng.shuffle(edit dropped)
+  var in_turn = copy skeleton
+  for node in dropped { in_turn = in_turn.dropping_with([node], joined) }
+  expect in_turn.members == at_once.members
 }
