@@ -42,19 +42,19 @@ pub spec fn Taxonomy.is_skeleton_of<Id, Summary: Owned>(
     and (every node in nodes { 0 <= node < @forest.size() })
     and @forest.is_skeleton_of(skeleton.numbered, nodes)
     and every i, member in skeleton.numbered.members {
-      @is_named_member(member, skeleton.members[i])
+      is_named_member(@directory.ids, member, skeleton.members[i])
     }
 }
 
-spec fn Taxonomy.is_named_member<Id, Summary: Owned>(
-  self,
+spec fn is_named_member<Id: Key + Copy + Owned, Summary: Owned>(
+  ids: [Id],
   plain: Member<()>,
   member: Member<Summary, Id>,
 ) -> Bool {
-  member.node == @named(plain.node)
+  member.node == ids.get(plain.node)
     and member.is_chosen == plain.is_chosen
     and member.level == plain.level
-    and member.edge?.parent == @named(plain.edge?.parent)
+    and member.edge?.parent == ids.get(plain.edge?.parent else -1)
     and member.edge?.length == plain.edge?.length
 }
 

@@ -75,24 +75,34 @@ fn Taxonomy.skeleton_by_nodes<Id, Summary: Owned, E>(
     }
   }
 
-  numbered = @ask(chosen, nodes => @forest.skeleton(nodes))
+  with_ids(@ask(chosen, nodes => @forest.skeleton(nodes)), @directory, summary_of)
+}
+
+// Puts ids in place of a skeleton's nodes, and gives each edge the summary for its two nodes.
+fn with_ids<Id: Key + Ordered + Copy + Owned, Summary: Owned, E>(
+  take numbered: Skeleton<()>,
+  take directory: Frozen<Directory<Id>>,
+  summary_of: fn(Int, Int) -> Summary fails E,
+) -> TaxonomySkeleton<Id, Summary> fails E {
   var members = List<Member<Summary, Id>>()
   members.reserve_exact(numbered.members.size)
   for i, member in numbered.members {
     invariant members.size == i
-    invariant every j in 0..i { @is_named_member(numbered.members[j], members[j]) }
+    invariant every j in 0..i {
+      is_named_member(directory.ids, numbered.members[j], members[j])
+    }
 
-    proof edge_is_a_stretch(@forest, numbered.members, i)
+    proof edge_is_a_stretch(numbered.original, numbered.members, i)
     edge = member.edge.map(up => {
       summary = summary_of(up.parent, member.node)
-      Edge { parent: @id_of(up.parent), length: up.length, summary }
+      Edge { parent: directory.ids[up.parent], length: up.length, summary }
     })
 
-    node = @id_of(member.node)
+    node = directory.ids[member.node]
     members.push(Member { node, is_chosen: member.is_chosen, level: member.level, edge })
   }
 
-  TaxonomySkeleton { members, numbered, directory: @directory }
+  TaxonomySkeleton { members, numbered, directory }
 }
 
 // The members' ids, in the same order.

@@ -1,0 +1,27 @@
+// Dropping entries from a taxonomy's skeleton, which needs only the ids that the skeleton keeps.
+
+part of ancestors
+
+// The skeleton of the chosen entries that aren't in a list, as for `Skeleton.dropping`. Its edges
+// have a length, and no other summary. This fails for all of the ids that aren't members.
+pub fn TaxonomySkeleton.dropping(self, dropped: [Id]) -> TaxonomySkeleton<Id, ()>
+    fails NotInSkeleton<Id> {
+  with_ids(@numbered_without(dropped), @directory, (_, _) => ())
+}
+
+// The same, but keeps the edges' summaries, and joins them as `Skeleton.dropping_with` does.
+pub fn TaxonomySkeleton.dropping_with<Id, Summary: Owned + Copy>(
+  self,
+  dropped: [Id],
+  take combine: fn(Summary, Summary) -> Summary,
+) -> TaxonomySkeleton<Id, Summary> fails NotInSkeleton<Id> {
+  combiner = Combiner { combine }
+  with_ids(@numbered_without(dropped), @directory, (top, bottom) => {
+    combiner.join_edges(@members, @numbered.way_down(top, bottom))
+  })
+}
+
+fn TaxonomySkeleton.numbered_without(self, dropped: [Id]) -> Skeleton<()> fails NotInSkeleton<Id> {
+  nodes = dropped.map(id => @directory.find(id) else fail @refusal(dropped))
+  @numbered.dropping(nodes) catch _ { fail @refusal(dropped) }
+}
