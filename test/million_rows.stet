@@ -74,6 +74,17 @@ fn check_speed<Id: Key + Ordered + Copy + Owned>(taxonomy: Taxonomy<Id>, id: fn(
   whole = timed("choose every entry", () => summarized.skeleton(everything))
   confirm(whole.nodes() == everything, "whole skeleton")
 
+  ends = timed("drop all but two", () => whole.dropping_with(everything[1..size - 1], add))
+  confirm(ends.nodes() == [id(0), everything[size - 1]], "members after a drop")
+  confirm(ends.member(id(-1)).edge?.summary == size - 1, "summary after a drop")
+  rest = timed("drop one", () => whole.dropping_with([id(-1)], add))
+  confirm(rest.nodes() == everything[..size - 1], "members after dropping an alias")
+  timed("drop from a small skeleton 100,000 times", () => {
+    for i in 1..=alias_count {
+      confirm(ends.dropping([id(-i)]).members.size == 1, "small drop")
+    }
+  })
+
   strangers = List.filled_by(size, i => id(1000 * i + 1))
   named = timed("name a million unknown ids", () => unknown_among(taxonomy, strangers + strangers))
   confirm(named == strangers, "unknown ids")
