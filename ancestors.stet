@@ -7,7 +7,7 @@ part src/meaning, src/paths, src/skeleton, src/summaries, src/dropping
 part src/taxonomy, src/taxonomy_meaning, src/taxonomy_skeleton, src/taxonomy_summaries
 part src/taxonomy_dropping
 part src/forest_lemmas, src/paths_lemmas, src/skeleton_lemmas, src/summaries_lemmas
-part src/taxonomy_lemmas
+part src/dropping_lemmas, src/taxonomy_lemmas
 
 import ./src/chains { Chains }
 import ./src/directory { Directory, label, labels }

@@ -145,7 +145,13 @@ proof fn fork_of_outer_pair(chains: Chains, a: Int, b: Int, c: Int) {
 }
 
 // A list that has the chosen positions and their neighbors' forks has the fork of any two of them.
-proof fn neighbors_are_enough(chains: Chains, chosen: [Int], kept: [Int], first: Int, last: Int) {
+pub proof fn neighbors_are_enough(
+  chains: Chains,
+  chosen: [Int],
+  kept: [Int],
+  first: Int,
+  last: Int,
+) {
   require chosen.is_sorted(), 0 <= first <= last < chosen.size
   require every at in chosen { kept.has(at) }
   require every i in 1..chosen.size { chains.keeps_fork(kept, chosen[i - 1], chosen[i]) }
@@ -171,7 +177,7 @@ proof fn fork_from_below(chains: Chains, top: Int, at: Int, other: Int) {
 }
 
 // The forks between forks add nothing, since each is also the fork of two chosen positions.
-proof fn forks_are_closed(chains: Chains, chosen: [Int], kept: [Int], x: Int, y: Int) {
+pub proof fn forks_are_closed(chains: Chains, chosen: [Int], kept: [Int], x: Int, y: Int) {
   require kept.has(x), kept.has(y)
   require any a in chosen { chains.is_above(x, a) }
   require any b in chosen { chains.is_above(y, b) }

@@ -7,15 +7,36 @@ part of ancestors
 // edges have a length, and no other summary. This fails for the first node that isn't a member, and
 // takes time that's linear in the members and the list.
 pub fn Skeleton.dropping(self, dropped: [Int]) -> Skeleton<()> fails UnknownNode {
+  spec forest = @original
+
+  claim never panics
+  claim terminates
+  claim succeeds == every node in dropped { @has(node) }
+  claim if fails fault { dropped.first_where(node => not @has(node)) == fault.node }
+  claim if succeeds { forest.is_skeleton_of(result, @chosen_except(dropped)) }
+  claim if succeeds {
+    every member in result.members { @has(member.node) }
+  }
+
   chosen = @still_chosen(dropped)
   kept = @with_forks(chosen)
+  spec picked = forest.ranks(chosen)
+  spec positions = forest.ranks(kept)
+  proof neighbors_give_all_forks(forest, chosen, kept)
 
   var members = List<Member<()>>(), indexes = Map<Int, Int>()
   members.reserve_exact(kept.size)
   is_chosen = Set.of(chosen)
   for i, node in kept {
+    invariant members.size == i and is_index_of(indexes, members)
+    invariant every j in 0..i { members[j].node == kept[j] }
+    invariant every j in 0..i { forest.is_member_for(members[j], picked, positions, j) }
+    invariant every member in members { is_one_level_down(member, members) }
+    invariant every member in members { member.level < i }
+
     // Where a member forks from the one before it is the nearest member above it.
     above = if i == 0 { none } else { @common_ancestor(kept[i - 1], node) }
+    proof fork_is_earlier(forest, kept, i)
     edge = above.map(parent => {
       length = @distance(parent, node) else panic("a node is related to its ancestor")
       Edge { parent, length, summary: () }
@@ -26,6 +47,7 @@ pub fn Skeleton.dropping(self, dropped: [Int]) -> Skeleton<()> fails UnknownNode
     members.push(Member { node, is_chosen: is_chosen.has(node), level, edge })
   }
 
+  proof members_form_skeleton(forest, members, chosen, picked, positions)
   Skeleton { members, indexes, original: @original }
 }
 
@@ -36,14 +58,34 @@ pub fn Skeleton.dropping_with<Summary: Owned + Copy>(
   dropped: [Int],
   take combine: fn(Summary, Summary) -> Summary,
 ) -> Skeleton<Summary> fails UnknownNode {
+  claim succeeds == every node in dropped { @has(node) }
+  claim if fails fault { dropped.first_where(node => not @has(node)) == fault.node }
+  claim if succeeds { @original.is_skeleton_of(result, @chosen_except(dropped)) }
+
   combiner = Combiner { combine }
-  with_summaries(@dropping(dropped), (top, bottom) => {
+  plain = @dropping(dropped)
+  spec shape = plain.members
+  smaller = with_summaries(plain, (top, bottom) => {
     combiner.join_edges(@members, @way_down(top, bottom))
   })
+
+  proof summaries_keep_choice(@original, smaller.members, shape, @chosen_except(dropped))
+  smaller
 }
 
 // The chosen nodes that aren't dropped, in the members' order.
 fn Skeleton.still_chosen(self, dropped: [Int]) -> List<Int> fails UnknownNode {
+  claim succeeds == every node in dropped { @has(node) }
+  claim if fails fault { dropped.first_where(node => not @has(node)) == fault.node }
+  claim if succeeds {
+    result == @chosen_except(dropped) and @original.is_in_order(result)
+  }
+
+  claim if succeeds {
+    every node in result { @has(node) }
+  }
+
+  proof members_are_in_order(@original, @members)
   gone = Set.of(dropped.map(node => @member(node).node))
   @members.filter_map(member => {
     if member.is_chosen and not gone.has(member.node) { member.node } else { none }
@@ -53,12 +95,32 @@ fn Skeleton.still_chosen(self, dropped: [Int]) -> List<Int> fails UnknownNode {
 // Given some members in order, returns them and their forks, as `Chains.with_forks` does. The order
 // is depth first, so the walks between neighbors cross each edge at most twice in all.
 fn Skeleton.with_forks(self, chosen: [Int]) -> List<Int> fails UnknownNode {
+  spec forest = @original
+  spec are_members = every node in chosen { @has(node) }
+
+  claim if are_members { succeeds and forest.adds_forks(result, chosen) }
+  claim if succeeds {
+    every node in result { @has(node) }
+  }
+
+  proof members_are_in_order(forest, @members)
   var kept = Set.of(chosen)
   for i in 1..chosen.size {
+    invariant kept.size < chosen.size + i
+    invariant every node in chosen { kept.has(node) }
+    invariant every node in kept { forest.is_fork_of(node, chosen) }
+    invariant every j in 1..i {
+      if forest.fork_of(chosen[j - 1], chosen[j]) is some(fork) { kept.has(fork) and @has(fork) }
+    }
+
+    proof forks_of_members_are_members(forest, @members, chosen[i - 1], chosen[i])
     if @common_ancestor(chosen[i - 1], chosen[i]) is some(fork) { kept.add(fork) }
   }
 
-  @nodes().filter(node => kept.has(node))
+  nodes = @nodes().filter(node => kept.has(node))
+  prove every node: Int { nodes.has(node) == (@has(node) and kept.has(node)) }
+  proof pigeonhole(nodes, node => node, kept.keys())
+  nodes
 }
 
 // The indexes of the members from `top` down to `bottom`, including both.

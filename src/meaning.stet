@@ -88,6 +88,13 @@ pub spec fn Forest.is_meeting_point(self, a: Int, b: Int, c: Int, node: Int) -> 
 
 pub spec fn Skeleton.has(self, node: Int) -> Bool { is_member(node, @members) }
 
+// The chosen nodes that aren't in a list, in the members' order.
+pub spec fn Skeleton.chosen_except(self, dropped: [Int]) -> [Int] {
+  @members
+    .filter(member => member.is_chosen and not dropped.has(member.node))
+    .map(member => member.node)
+}
+
 // Whether a skeleton is this forest's, for a choice. It says nothing of the edges' summaries.
 pub spec fn Forest.is_skeleton_of<Summary: Owned>(
   self,
@@ -121,6 +128,7 @@ spec fn Forest.is_matched_by<Summary: Owned>(self, members: [Member<Summary>]) -
   nodes = members.map(member => member.node)
   members.all_distinct(member => member.node)
     and @is_depth_first(nodes)
+    and @is_in_order(nodes)
     and @has_all_forks(members, nodes)
     and every member in members {
       @has(member.node)
@@ -137,6 +145,13 @@ spec fn Forest.is_depth_first(self, nodes: [Int]) -> Bool {
         i <= k and every j in i..k { @is_above(top, nodes[j]) }
       }
     }
+  }
+}
+
+// All of a forest's skeletons list their nodes in the same order, which is that of its index.
+spec fn Forest.is_in_order(self, nodes: [Int]) -> Bool {
+  every j in 0..nodes.size {
+    @has(nodes[j]) and every i in 0..j { @rank(nodes[i]) < @rank(nodes[j]) }
   }
 }
 

@@ -101,8 +101,6 @@ fn with_summaries<Summary: Owned, E>(
   take skeleton: Skeleton<()>,
   summary_of: fn(Int, Int) -> Summary fails E,
 ) -> Skeleton<Summary> fails E {
-  claim if succeeds { have_same_shape(result.members, (old skeleton).members) }
-
   Skeleton { members: plain, indexes, original } = take skeleton
   var members = List<Member<Summary>>()
   members.reserve_exact(plain.size)

@@ -6,6 +6,12 @@ part of ancestors
 // have a length, and no other summary. This fails for all of the ids that aren't members.
 pub fn TaxonomySkeleton.dropping(self, dropped: [Id]) -> TaxonomySkeleton<Id, ()>
     fails NotInSkeleton<Id> {
+  claim never panics
+  claim terminates
+  claim succeeds == every id in dropped { @has(id) }
+  claim if fails refusal { @is_refusal_of(refusal, dropped) }
+  claim if succeeds { @leaves(result, dropped) }
+
   with_ids(@numbered_without(dropped), @directory, (_, _) => ())
 }
 
@@ -15,6 +21,10 @@ pub fn TaxonomySkeleton.dropping_with<Id, Summary: Owned + Copy>(
   dropped: [Id],
   take combine: fn(Summary, Summary) -> Summary,
 ) -> TaxonomySkeleton<Id, Summary> fails NotInSkeleton<Id> {
+  claim succeeds == every id in dropped { @has(id) }
+  claim if fails refusal { @is_refusal_of(refusal, dropped) }
+  claim if succeeds { @leaves(result, dropped) }
+
   combiner = Combiner { combine }
   with_ids(@numbered_without(dropped), @directory, (top, bottom) => {
     combiner.join_edges(@members, @numbered.way_down(top, bottom))
@@ -22,6 +32,13 @@ pub fn TaxonomySkeleton.dropping_with<Id, Summary: Owned + Copy>(
 }
 
 fn TaxonomySkeleton.numbered_without(self, dropped: [Id]) -> Skeleton<()> fails NotInSkeleton<Id> {
+  claim succeeds == every id in dropped { @has(id) }
+  claim if fails refusal { @is_refusal_of(refusal, dropped) }
+  claim if succeeds {
+    @numbered.original.is_skeleton_of(result, @nodes_left(dropped))
+  }
+
   nodes = dropped.map(id => @directory.find(id) else fail @refusal(dropped))
+  prove nodes == dropped.map(id => @node(id))
   @numbered.dropping(nodes) catch _ { fail @refusal(dropped) }
 }

@@ -67,6 +67,21 @@ spec fn TaxonomySkeleton.node(self, id: Id) -> Int { @directory.find(id) else -1
 
 spec fn TaxonomySkeleton.named(self, node: Int?) -> Id? { try @directory.ids.get(try node) }
 
+// Whether a skeleton is the same forest's, for the chosen entries that aren't dropped. It says
+// nothing of the edges' summaries.
+pub spec fn TaxonomySkeleton.leaves<Id, Summary, Other: Owned>(
+  self,
+  smaller: TaxonomySkeleton<Id, Other>,
+  dropped: [Id],
+) -> Bool {
+  identical(smaller.directory, @directory)
+    and @numbered.original.is_skeleton_of(smaller.numbered, @nodes_left(dropped))
+}
+
+spec fn TaxonomySkeleton.nodes_left(self, dropped: [Id]) -> [Int] {
+  @numbered.chosen_except(dropped.map(id => @node(id)))
+}
+
 // Whether a refusal names just the ids that aren't members, once each, and none by an alias.
 spec fn TaxonomySkeleton.is_refusal_of(self, refusal: NotInSkeleton<Id>, given: [Id]) -> Bool {
   refusal.ids.all_distinct(id => id)

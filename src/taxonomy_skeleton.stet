@@ -12,6 +12,7 @@ pub type TaxonomySkeleton<Id: Key + Ordered + Copy + Owned, Summary: Owned> {
 }
   where members.size == numbered.members.size
     and every i, member in numbered.members { directory.ids.get(member.node) == members[i].node }
+  claim every i, plain in @numbered.members { is_named_member(@directory.ids, plain, @members[i]) }
 
 // A skeleton's question fails with this if any of its ids aren't members, whether or not the
 // taxonomy has them. It has all of them, once each, in the order that they were given. An alias is
