@@ -61,6 +61,13 @@ pub fn Skeleton.dropping_with<Summary: Owned + Copy>(
   claim succeeds == every node in dropped { @has(node) }
   claim if fails fault { dropped.first_where(node => not @has(node)) == fault.node }
   claim if succeeds { @original.is_skeleton_of(result, @chosen_except(dropped)) }
+  claim if succeeds {
+    every member in result.members {
+      if member.edge is some(edge) {
+        @covers(Combiner { combine }, edge.summary, edge.parent, member.node)
+      }
+    }
+  }
 
   combiner = Combiner { combine }
   plain = @dropping(dropped)
@@ -125,8 +132,21 @@ fn Skeleton.with_forks(self, chosen: [Int]) -> List<Int> fails UnknownNode {
 
 // The indexes of the members from `top` down to `bottom`, including both.
 fn Skeleton.way_down(self, top: Int, bottom: Int) -> List<Int> {
+  claim top == bottom or is_way_down(result, @members)
+  claim result.first() == @index_of(top) and result.last() == @index_of(bottom)
+
   var at = @indexes[bottom], way: List<Int> = [at]
   while @members[at].node != top {
+    invariant 0 <= at < @members.size
+    invariant if @has(top) and @original.is_above(top, bottom) {
+      @original.is_above(top, @members[at].node)
+    }
+
+    invariant way.first() == @indexes[bottom] and way.last() == at
+    invariant every i in 1..way.size { is_step_down(way[i], way[i - 1], @members) }
+    decreases at
+
+    proof edge_leads_to_top(@original, @members, top, at)
     at = @indexes[@members[at].edge?.parent else panic("the top is above the bottom")]
     way.push(at)
   }
@@ -140,18 +160,30 @@ type Run<Summary: Owned> { top: Int, summary: Summary }
 
 // Joins the summaries along a way down. Runs of the same length are joined first, since adding one
 // edge at a time would take quadratic time for a summary that grows, such as text.
-fn Combiner.join_edges<Summary, Node: Owned>(
+fn Combiner.join_edges<Summary, Node: Owned + Equal>(
   self,
   members: [Member<Summary, Node>],
   way: [Int],
 ) -> Summary {
+  spec is_way = is_way_down(way, members)
+
+  claim if is_way { @covers(members, result, way[0], way[way.size - 1]) }
+
   var runs = List<Run<Summary>>()
   for bottom in 1..way.size {
+    invariant if is_way { @are_runs_to(runs, bottom - 1, members, way) }
+    invariant if is_way and bottom == way.size { runs.size == 1 }
+
     edge = members[way[bottom]].edge else panic("a member that's below another has an edge")
     var top = bottom - 1, summary = edge.summary
     while runs.last() is some(upper)
         and (bottom == way.size - 1 or top - upper.top == bottom - top) {
+      invariant if is_way { 0 <= top < bottom and @are_runs_to(runs, top, members, way) }
+      invariant if is_way { @covers(members, summary, way[top], way[bottom]) }
+
+      spec lower = summary
       summary = @join(upper.summary, summary)
+      proof runs_join(self, members, way, upper.summary, lower, summary, upper.top, top, bottom)
       top = upper.top
       _ = runs.pop()
     }

@@ -80,3 +80,77 @@ proof fn fork_is_earlier(forest: Forest, kept: [Int], i: Int) {
     kept[..i].has(fork) and forest.fork_of(fork, kept[i]) == fork
   }
 }
+
+// Whether the edge of the member at one index leads to the member at an earlier one.
+spec fn is_step_down<Summary: Owned, Node: Owned + Equal>(
+  upper: Int,
+  lower: Int,
+  members: [Member<Summary, Node>],
+) -> Bool {
+  0 <= upper < lower < members.size
+    and members[lower].edge is some(edge)
+    and edge.parent == members[upper].node
+}
+
+spec fn is_way_down<Summary: Owned, Node: Owned + Equal>(
+  way: [Int],
+  members: [Member<Summary, Node>],
+) -> Bool {
+  way.size > 1 and every i in 1..way.size { is_step_down(way[i - 1], way[i], members) }
+}
+
+// A climb toward a member above doesn't stop short of it, or pass it.
+proof fn edge_leads_to_top<Summary: Owned>(
+  forest: Forest,
+  members: [Member<Summary>],
+  top: Int,
+  at: Int,
+) {
+  require forest.is_matched_by(members), 0 <= at < members.size
+
+  claim if members[at].edge is some(edge) {
+    is_member(edge.parent, members)
+      and every i, member in members { member.node != edge.parent or i < at }
+  }
+
+  claim if is_member(top, members) and forest.is_strictly_above(top, members[at].node) {
+    members[at].edge is some(edge) and forest.is_above(top, edge.parent)
+  }
+
+  prove forest.has_true_edge(members[at], members)
+
+  members_are_in_order(forest, members)
+}
+
+// Whether some runs follow one another from the start of a way, and end after `end` steps.
+spec fn Combiner.are_runs_to<Summary, Node: Owned + Equal>(
+  self,
+  runs: [Run<Summary>],
+  end: Int,
+  members: [Member<Summary, Node>],
+  way: [Int],
+) -> Bool {
+  (runs.first()?.top else end) == 0 and every i, run in runs {
+    bottom = runs.get(i + 1)?.top else end
+    0 <= run.top < bottom < way.size and @covers(members, run.summary, way[run.top], way[bottom])
+  }
+}
+
+proof fn runs_join<Summary: Owned + Copy, Node: Owned + Equal>(
+  combiner: Combiner<Summary>,
+  members: [Member<Summary, Node>],
+  way: [Int],
+  upper: Summary,
+  lower: Summary,
+  whole: Summary,
+  top: Int,
+  middle: Int,
+  bottom: Int,
+) {
+  claim if 0 <= top < middle < bottom < way.size
+      and combiner.covers(members, upper, way[top], way[middle])
+      and combiner.covers(members, lower, way[middle], way[bottom])
+      and combiner.combines_to(upper, lower, whole) {
+    combiner.covers(members, whole, way[top], way[bottom])
+  }
+}

@@ -241,7 +241,51 @@ spec fn Hops.value(self, at: Int) -> Summary? {
 }
 
 spec fn Hops.combines_to(self, upper: Summary, lower: Summary, whole: Summary) -> Bool {
-  @combiner.join(upper, lower) returns _ and identical(@combiner.join(upper, lower), whole)
+  @combiner.combines_to(upper, lower, whole)
+}
+
+// Whether a summary is made from those of the edges between two members, which are given by their
+// indexes: each once, in order, and nothing else. They may be grouped in any way.
+spec fn Combiner.covers<Summary, Node: Owned + Equal>(
+  self,
+  members: [Member<Summary, Node>],
+  summary: Summary,
+  top: Int,
+  bottom: Int,
+) -> Bool {
+  decreases max(bottom - top, 0)
+
+  if not (0 <= top < bottom < members.size) { return false }
+  if members[bottom].edge is some(edge)
+      and edge.parent == members[top].node
+      and identical(edge.summary, summary) {
+    return true
+  }
+
+  any middle in top + 1..bottom {
+    any upper: Summary {
+      any lower: Summary {
+        @covers(members, upper, top, middle)
+          and @covers(members, lower, middle, bottom)
+          and @combines_to(upper, lower, summary)
+      }
+    }
+  }
+}
+
+// The same, for a skeleton's nodes.
+spec fn Skeleton.covers<Summary: Owned + Copy>(
+  self,
+  combiner: Combiner<Summary>,
+  summary: Summary,
+  top: Int,
+  bottom: Int,
+) -> Bool {
+  combiner.covers(@members, summary, @index_of(top) else -1, @index_of(bottom) else -1)
+}
+
+spec fn Combiner.combines_to(self, upper: Summary, lower: Summary, whole: Summary) -> Bool {
+  @join(upper, lower) returns _ and identical(@join(upper, lower), whole)
 }
 
 spec fn is_member<Summary: Owned>(node: Int, members: [Member<Summary>]) -> Bool {

@@ -24,10 +24,19 @@ pub fn TaxonomySkeleton.dropping_with<Id, Summary: Owned + Copy>(
   claim succeeds == every id in dropped { @has(id) }
   claim if fails refusal { @is_refusal_of(refusal, dropped) }
   claim if succeeds { @leaves(result, dropped) }
+  claim if succeeds {
+    every member in result.members {
+      if member.edge is some(edge) {
+        @covers(Combiner { combine }, edge.summary, edge.parent, member.node)
+      }
+    }
+  }
 
   combiner = Combiner { combine }
   with_ids(@numbered_without(dropped), @directory, (top, bottom) => {
-    combiner.join_edges(@members, @numbered.way_down(top, bottom))
+    way = @numbered.way_down(top, bottom)
+    proof ids_keep_way(self, way)
+    combiner.join_edges(@members, way)
   })
 }
 

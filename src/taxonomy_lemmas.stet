@@ -14,3 +14,10 @@ proof fn choice_is_kept<Id: Key + Ordered + Copy + Owned, Summary: Owned>(
     prove taxonomy.forest.fork_of(taxonomy.node(id), taxonomy.node(id)) == taxonomy.node(id)
   }
 }
+
+proof fn ids_keep_way<Id: Key + Ordered + Copy + Owned, Summary: Owned>(
+  skeleton: TaxonomySkeleton<Id, Summary>,
+  way: [Int],
+) {
+  claim if is_way_down(way, skeleton.numbered.members) { is_way_down(way, skeleton.members) }
+}

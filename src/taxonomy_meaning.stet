@@ -78,6 +78,17 @@ pub spec fn TaxonomySkeleton.leaves<Id, Summary, Other: Owned>(
     and @numbered.original.is_skeleton_of(smaller.numbered, @nodes_left(dropped))
 }
 
+// As for a `Skeleton`.
+spec fn TaxonomySkeleton.covers<Id, Summary: Owned + Copy>(
+  self,
+  combiner: Combiner<Summary>,
+  summary: Summary,
+  top: Id,
+  bottom: Id,
+) -> Bool {
+  combiner.covers(@members, summary, @index_of(top) else -1, @index_of(bottom) else -1)
+}
+
 spec fn TaxonomySkeleton.nodes_left(self, dropped: [Id]) -> [Int] {
   @numbered.chosen_except(dropped.map(id => @node(id)))
 }
