@@ -1,5 +1,5 @@
 // Laws that take several calls, made as a user would make them.
-import ./ancestors { Forest, Skeleton, Taxonomy, TaxonomySkeleton }
+import ./ancestors { Forest, Skeleton, SummarizedForest, Taxonomy, TaxonomySkeleton }
 import ./src/order
 import ./src/source { Source }
 
@@ -40,6 +40,75 @@ pub fn summarized_skeleton_returns(forest: Forest, chosen: [Int]) -> Skeleton<u3
   claim terminates
 
   forest.summarize(node => u32.wrap(node), least).skeleton(chosen)
+}
+
+// A drop gives just the skeleton that the forest would, for what's still chosen.
+pub fn dropping_agrees_with_forest(forest: Forest, chosen: [Int], dropped: [Int]) -> Bool {
+  claim if succeeds { result }
+  claim if chosen.all(node => forest.has(node)) and dropped.all(node => chosen.has(node)) {
+    succeeds
+  }
+
+  skeleton = forest.skeleton(chosen)
+  proof ancestors.choice_after_drop(forest, skeleton, chosen, dropped)
+  smaller = skeleton.dropping(dropped)
+  rest = chosen.filter(node => not dropped.has(node))
+  rebuilt = forest.skeleton(rest)
+  proof ancestors.skeleton_is_unique(
+    forest,
+    smaller,
+    rebuilt,
+    skeleton.chosen_except(dropped),
+    rest,
+  )
+  smaller.members == rebuilt.members
+}
+
+// Dropping some chosen nodes and then others is the same as dropping them all, in any order.
+pub fn drops_add_up(skeleton: Skeleton<()>, first: [Int], second: [Int], both: [Int]) -> Bool {
+  spec forest = skeleton.original
+  spec left = skeleton.chosen_except(first)
+
+  proved require every node in first { skeleton.has(node) }
+  proved require every node in second { left.has(node) }
+  proved require every node: Int { both.has(node) == (first.has(node) or second.has(node)) }
+
+  claim succeeds and result
+
+  halfway = skeleton.dropping(first)
+  proof ancestors.choice_after_drop(forest, halfway, left, second)
+  (in_turn, at_once) = (halfway.dropping(second), skeleton.dropping(both))
+  proof ancestors.skeleton_is_unique(
+    forest,
+    in_turn,
+    at_once,
+    halfway.chosen_except(second),
+    skeleton.chosen_except(both),
+  )
+  in_turn.members == at_once.members
+}
+
+// If a skeleton's summaries cover their stretches of the forest, so do those after a drop.
+pub fn dropping_keeps_summaries(
+  summarized: SummarizedForest<u32>,
+  skeleton: Skeleton<u32>,
+  dropped: [Int],
+  take combine: fn(u32, u32) -> u32,
+) -> Skeleton<u32> {
+  proved require summarized.summarizes_edges(skeleton), identical(summarized.combine(), combine)
+
+  claim if succeeds { summarized.summarizes_edges(result) }
+
+  proof ancestors.joins_are_stretches(summarized, skeleton)
+  skeleton.dropping_with(dropped, combine)
+}
+
+// With a `combine` that always returns, so does `dropping_with`.
+pub fn dropping_with_returns(skeleton: Skeleton<u32>, dropped: [Int]) -> Skeleton<u32> {
+  claim never panics
+  claim terminates
+
+  skeleton.dropping_with(dropped, least)
 }
 
 // An alias has its target's entry, and a row's entry is under the one that its parent stands for.
@@ -107,6 +176,16 @@ pub fn summarized_taxonomy_skeleton_returns(
   claim terminates
 
   taxonomy.summarize(id => u32.wrap(id), least).skeleton(chosen)
+}
+
+pub fn taxonomy_dropping_with_returns(
+  skeleton: TaxonomySkeleton<Int, u32>,
+  dropped: [Int],
+) -> TaxonomySkeleton<Int, u32> {
+  claim never panics
+  claim terminates
+
+  skeleton.dropping_with(dropped, least)
 }
 
 // An alias gives just the answers that its entry does.

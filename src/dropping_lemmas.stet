@@ -154,3 +154,155 @@ proof fn runs_join<Summary: Owned + Copy, Node: Owned + Equal>(
     combiner.covers(members, whole, way[top], way[bottom])
   }
 }
+
+// A forest has only one skeleton for a choice, however that's listed.
+pub proof fn skeleton_is_unique(
+  forest: Forest,
+  a: Skeleton<()>,
+  b: Skeleton<()>,
+  chosen: [Int],
+  others: [Int],
+) {
+  require forest.is_skeleton_of(a, chosen), forest.is_skeleton_of(b, others)
+  require every node: Int { chosen.has(node) == others.has(node) }
+
+  claim a.members == b.members
+
+  spec first = a.members.map(member => member.node)
+  spec second = b.members.map(member => member.node)
+  members_are_in_order(forest, a.members)
+  members_are_in_order(forest, b.members)
+  prove every node in first { second.has(node) }
+  prove every node in second { first.has(node) }
+  order_is_unique(forest, first, second)
+  prove every i in 0..first.size { a.members[i] == b.members[i] } by {
+    prove first[i] == second[i]
+    prove a.members[i].is_chosen == b.members[i].is_chosen
+    prove a.members[i].level == b.members[i].level
+    edge_is_unique(forest, a.members, b.members, i)
+  }
+}
+
+proof fn order_is_unique(forest: Forest, first: [Int], second: [Int]) {
+  require forest.is_in_order(first), forest.is_in_order(second)
+  require every node in first { second.has(node) }
+  require every node in second { first.has(node) }
+
+  claim first == second
+
+  if first.size > 0 and second.size > 0 {
+    prove first.last() == second.last()
+    order_is_unique(forest, first[..first.size - 1], second[..second.size - 1])
+  }
+}
+
+proof fn edge_is_unique(forest: Forest, a: [Member<()>], b: [Member<()>], i: Int) {
+  require forest.is_matched_by(a), forest.is_matched_by(b), a.size == b.size, 0 <= i < a.size
+  require every j in 0..a.size { a[j].node == b[j].node }
+
+  claim a[i].edge == b[i].edge
+
+  prove forest.has_true_edge(a[i], a) and forest.has_true_edge(b[i], b)
+
+  edge_is_a_stretch(forest, a, i)
+  edge_is_a_stretch(forest, b, i)
+}
+
+// After a drop, the nodes that are chosen are those that were, and weren't dropped.
+pub proof fn choice_after_drop<Summary: Owned>(
+  forest: Forest,
+  skeleton: Skeleton<Summary>,
+  chosen: [Int],
+  dropped: [Int],
+) {
+  require forest.is_skeleton_of(skeleton, chosen)
+
+  claim every node in chosen { skeleton.has(node) } by { prove forest.fork_of(node, node) == node }
+
+  claim every node: Int {
+    skeleton.chosen_except(dropped).has(node) == (chosen.has(node) and not dropped.has(node))
+  } by {
+    prove forest.fork_of(node, node) == node
+  }
+}
+
+// Summaries that cover their own edges' stretches, once joined, cover the whole stretch.
+proof fn joined_edges_summarize<Summary: Owned + Copy>(
+  summarized: SummarizedForest<Summary>,
+  skeleton: Skeleton<Summary>,
+  summary: Summary,
+  top: Int,
+  bottom: Int,
+) {
+  spec forest = summarized.forest
+  spec combiner = summarized.hops.combiner
+  spec members = skeleton.members
+
+  require summarized.summarizes_edges(skeleton)
+
+  decreases max(bottom - top, 0)
+
+  claim if combiner.covers(members, summary, top, bottom) {
+    0 <= top < bottom < members.size
+      and summarized.hops.summarizes_between(
+        forest,
+        summary,
+        forest.rank(members[top].node),
+        forest.rank(members[bottom].node),
+      )
+  }
+
+  if 0 <= top < bottom < members.size {
+    members_are_in_order(forest, members)
+    prove forest.has_true_edge(members[bottom], members)
+    prove every middle in top + 1..bottom {
+      every upper: Summary {
+        every lower: Summary {
+          if combiner.covers(members, upper, top, middle)
+              and combiner.covers(members, lower, middle, bottom)
+              and combiner.combines_to(upper, lower, summary) {
+            summarized.hops.summarizes_between(
+              forest,
+              summary,
+              forest.rank(members[top].node),
+              forest.rank(members[bottom].node),
+            )
+          }
+        }
+      }
+    } by {
+      joined_edges_summarize(summarized, skeleton, upper, top, middle)
+      joined_edges_summarize(summarized, skeleton, lower, middle, bottom)
+      stretches_join(
+        forest,
+        summarized.hops,
+        upper,
+        lower,
+        summary,
+        forest.rank(members[top].node),
+        forest.rank(members[middle].node),
+        forest.rank(members[bottom].node),
+      )
+    }
+  }
+}
+
+// The same, for every pair of members.
+pub proof fn joins_are_stretches<Summary: Owned + Copy>(
+  summarized: SummarizedForest<Summary>,
+  skeleton: Skeleton<Summary>,
+) {
+  require summarized.summarizes_edges(skeleton)
+
+  claim every top in 0..skeleton.members.size {
+    every bottom in 0..skeleton.members.size {
+      every summary: Summary {
+        if summarized.hops.combiner.covers(skeleton.members, summary, top, bottom) {
+          summarized.summarizes(summary, skeleton.members[top].node, skeleton.members[bottom].node)
+        }
+      }
+    }
+  } by {
+    joined_edges_summarize(summarized, skeleton, summary, top, bottom)
+  }
+}

@@ -217,6 +217,13 @@ pub spec fn SummarizedForest.summarizes(self, summary: Summary, top: Int, bottom
   @hops.summarizes(@forest, summary, top, bottom)
 }
 
+// Whether a skeleton is one of this forest's, and that's true of each edge's summary.
+pub spec fn SummarizedForest.summarizes_edges(self, skeleton: Skeleton<Summary>) -> Bool {
+  identical(skeleton.original, @forest) and every member in skeleton.members {
+    if member.edge is some(edge) { @summarizes(edge.summary, edge.parent, member.node) }
+  }
+}
+
 spec fn Hops.summarizes(self, forest: Forest, summary: Summary, top: Int, bottom: Int) -> Bool {
   decreases forest.rank(bottom) - forest.rank(top)
 
