@@ -42,6 +42,7 @@ proof fn neighbors_give_all_forks(forest: Forest, chosen: [Int], kept: [Int]) {
   spec positions = forest.ranks(kept)
 
   require forest.is_in_order(chosen), forest.adds_forks(kept, chosen)
+  require chosen.size <= Size.max_items()
 
   claim forest.are_positions_of(picked, chosen) and chains.is_increasing(positions)
   claim positions.size <= max(2 * count_distinct(chosen) - 1, 0)

@@ -36,7 +36,11 @@ pub fn TaxonomySkeleton.dropping_with<Id, Summary: Owned + Copy>(
   with_ids(@numbered_without(dropped), @directory, (top, bottom) => {
     way = @numbered.way_down(top, bottom)
     proof ids_keep_way(self, way)
-    combiner.join_edges(@members, way)
+    summary = combiner.join_edges(@members, way)
+
+    // This makes the proof much quicker.
+    prove top == bottom or @covers(combiner, summary, @directory.ids[top], @directory.ids[bottom])
+    summary
   })
 }
 
