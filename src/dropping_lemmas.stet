@@ -54,10 +54,7 @@ proof fn neighbors_give_all_forks(forest: Forest, chosen: [Int], kept: [Int]) {
     chains.forks_are_closed(forest.chains, picked, positions, a, b)
   }
 
-  pigeonhole(chosen, node => node, SpecSet.of(chosen).keys())
-  prove picked.is_sorted()
   prove every at in picked { positions.has(at) }
-  prove every at in positions { forest.chains.is_fork_of(at, picked) }
   prove every i in 1..picked.size {
     forest.chains.keeps_fork(positions, picked[i - 1], picked[i])
   } by {
@@ -117,10 +114,6 @@ proof fn edge_leads_to_top<Summary: Owned>(
   claim if is_member(top, members) and forest.is_strictly_above(top, members[at].node) {
     members[at].edge is some(edge) and forest.is_above(top, edge.parent)
   }
-
-  prove forest.has_true_edge(members[at], members)
-
-  members_are_in_order(forest, members)
 }
 
 // Whether some runs follow one another from the start of a way, and end after `end` steps.
@@ -171,15 +164,14 @@ pub proof fn skeleton_is_unique(
 
   spec first = a.members.map(member => member.node)
   spec second = b.members.map(member => member.node)
+
+  // Two lists of the same nodes, in the same order, are equal.
   members_are_in_order(forest, a.members)
   members_are_in_order(forest, b.members)
   prove every node in first { second.has(node) }
   prove every node in second { first.has(node) }
   order_is_unique(forest, first, second)
   prove every i in 0..first.size { a.members[i] == b.members[i] } by {
-    prove first[i] == second[i]
-    prove a.members[i].is_chosen == b.members[i].is_chosen
-    prove a.members[i].level == b.members[i].level
     edge_is_unique(forest, a.members, b.members, i)
   }
 }
@@ -192,7 +184,6 @@ proof fn order_is_unique(forest: Forest, first: [Int], second: [Int]) {
   claim first == second
 
   if first.size > 0 and second.size > 0 {
-    prove first.last() == second.last()
     order_is_unique(forest, first[..first.size - 1], second[..second.size - 1])
   }
 }
@@ -204,9 +195,6 @@ proof fn edge_is_unique(forest: Forest, a: [Member<()>], b: [Member<()>], i: Int
   claim a[i].edge == b[i].edge
 
   prove forest.has_true_edge(a[i], a) and forest.has_true_edge(b[i], b)
-
-  edge_is_a_stretch(forest, a, i)
-  edge_is_a_stretch(forest, b, i)
 }
 
 // After a drop, the nodes that are chosen are those that were, and weren't dropped.
@@ -218,12 +206,10 @@ pub proof fn choice_after_drop<Summary: Owned>(
 ) {
   require forest.is_skeleton_of(skeleton, chosen)
 
-  claim every node in chosen { skeleton.has(node) } by { prove forest.fork_of(node, node) == node }
+  claim every node in chosen { skeleton.has(node) }
 
   claim every node: Int {
     skeleton.chosen_except(dropped).has(node) == (chosen.has(node) and not dropped.has(node))
-  } by {
-    prove forest.fork_of(node, node) == node
   }
 }
 
@@ -254,7 +240,6 @@ proof fn joined_edges_summarize<Summary: Owned + Copy>(
   }
 
   if 0 <= top < bottom < members.size {
-    members_are_in_order(forest, members)
     prove forest.has_true_edge(members[bottom], members)
     prove every middle in top + 1..bottom {
       every upper: Summary {
