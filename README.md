@@ -38,6 +38,17 @@ test "a skeleton, with a total on each edge" {
     and edge.parent == 40 and edge.length == 2 and edge.summary == 40
 }
 
+test "dropping an entry from a skeleton, without the taxonomy" {
+  skeleton = Taxonomy(rows, aliases).summarize(_ => 10, add).skeleton([70, 9598, 10090])
+  expect skeleton.nodes() == [40, 500, 9598, 9606, 10090]
+
+  smaller = skeleton.dropping_with([9598], add)
+  expect smaller.nodes() == [40, 9606, 10090]  // 500 is no longer a fork.
+  expect smaller.member(70).edge is some(edge)
+    and edge.parent == 40 and edge.length == 2 and edge.summary == 20
+  expect smaller.dropping([10090]).nodes() == [9606]  // This one needs no function.
+}
+
 test "ids may be text" {
   taxonomy = Taxonomy<Text>([("lion", "Felidae"), ("cats", none)], [("Felidae", "cats")])
   expect taxonomy.parent("lion") == "cats"
@@ -146,8 +157,12 @@ test "a skeleton, with a total on each edge" {
 |-|-|
 | `nodes()` | The members' nodes. |
 | `index_of(node)` | Where a node is in `members`, or none if it wasn't kept. |
-| `member(node)` | That member. This and the next three fail with `UnknownNode` for a node that wasn't kept. |
+| `member(node)` | That member. This and the calls below fail with `UnknownNode` for the first node that wasn't kept. |
 | `common_ancestor(a, b)`, `is_ancestor(a, b)`, `distance(a, b)` | The forest's answers, found by walking the skeleton's edges. |
+| `dropping(nodes)` | A new skeleton without those chosen nodes, whose edges have just a length. |
+| `dropping_with(nodes, combine)` | The same, but it keeps the summaries, and joins those of edges that become one. |
+
+**Dropping** needs only the skeleton, and leaves it unchanged. You get the skeleton of the nodes that are still chosen, with its members in the same order, and can drop from that in turn. So **a dropped node stays, no longer chosen, if it's a fork between those that remain,** and a fork that's no longer needed leaves. The list may be empty, repeat and be in any order, and a member that wasn't chosen changes nothing. `combine(upper, lower)` is a named, associative function, as for `summarize`. It's only called for edges of the new skeleton.
 
 ## Speed
 Indexing and summarizing take linear time, and the index keeps 20 bytes a node. A question to the forest about a few nodes takes O(log n) time, apart from listing a path, and a skeleton of k nodes takes O(k log n). A skeleton's own `common_ancestor`, `is_ancestor` and `distance` walk its edges, which takes up to O(k), so if it's thousands of levels deep, ask the forest. Nothing recurses, so a tree can have any depth. Node numbers are stored in 32 bits, so more than 4,294,967,295 nodes are refused.
@@ -163,6 +178,8 @@ These times are from [bench/main.stet](bench/main.stet), for a million nodes in 
 | A skeleton of 50 nodes, with summaries | 10 to 40 µs |
 
 A taxonomy sorts its ids, so indexing takes O(n log n) time. In [test/million_rows.stet](test/million_rows.stet), a million shuffled rows and a chain of 100,000 aliases took about 0.5 s as numbers, and 1.3 s as text. A question then adds a hash lookup for each id. A taxonomy's skeleton shares the table of ids, without copying it, and keeps it in memory for as long as the skeleton lasts.
+
+Dropping takes time that's linear in the skeleton and the list, whatever the size of the forest or the taxonomy. In [test/million_drops.stet](test/million_drops.stet), dropping from a million members took 0.1 to 1.2 s. Summaries are joined in pairs, so even text that grows with each edge takes only O(k log k) copying.
 
 ## What's proved, and what's tested
 **Proved** for every forest, in terms of following the given parent links one at a time. [src/meaning.stet](src/meaning.stet) defines those terms, and [src/order.stet](src/order.stet) says what a valid forest is.
@@ -190,6 +207,13 @@ Summaries:
 - `stretch` fails unless its first node is at or above its second, and for no other reason. Its `UnknownNode` names one of the two that doesn't exist, and if both do, its `NotAnAncestor` names them.
 - Those values are what `value_of` returns, and `skeleton_with` gives each edge what your closure returns for its two ends. This covers closures that have no side effects.
 
+Dropping, from a forest's skeleton or a taxonomy's:
+- The result is the same forest's skeleton for the chosen nodes that weren't listed, so all that's said above of skeletons holds for it. The members that remain keep their order.
+- With `dropping_with`, an edge's summary combines those of the edges that it replaces: each once, in order, and nothing else, in any grouping.
+- It fails exactly when the list has something that isn't a member. A numbered skeleton names the first such node, and a taxonomy's names all such ids, once each.
+- For numbered skeletons with just lengths, a drop gives the very members that the forest would for the smaller choice. Dropping some chosen nodes and then others gives the same members as dropping them all at once, in any order.
+- If a numbered skeleton's summaries came from `summarize`, and you drop with the same `combine`, they still cover just their stretches of the forest.
+
 Taxonomies, in the terms of [src/source_meaning.stet](src/source_meaning.stet):
 - `Taxonomy(rows, aliases)` accepts exactly the lists that have none of the seven faults, within the size limit. Apart from `:too_many_ids`, a refusal names a real fault, of the first kind that applies, with the lowest ids.
 - Each entry is its own current id, each alias's is the entry at the end of its chain, and no other id has one. Each entry has the parent that its rows mean.
@@ -198,20 +222,21 @@ Taxonomies, in the terms of [src/source_meaning.stet](src/source_meaning.stet):
 - Reordering the rows and aliases changes no refusal, no current id and no parent.
 
 Panics:
-- `Forest(parents)`, the questions above, `Forest.skeleton` and a skeleton's methods always finish, and never panic, unless memory runs out.
+- `Forest(parents)`, the questions above, `Forest.skeleton` and a skeleton's methods other than `dropping_with` always finish, and never panic, unless memory runs out.
 - So do `Taxonomy(rows, aliases)` and the same calls on a taxonomy and its skeletons.
-- Your own functions may panic, as a sum does if it overflows. So for `summarize` and a `SummarizedForest`'s methods, that's [proved](proved.stet) with one `combine` that can't, a minimum. For `skeleton_with`, it's proved with one closure that can't, and with that closure it only refuses a node that doesn't exist. The same goes for a taxonomy's.
-- If your program says `must not panic`, call `summarize` and a `SummarizedForest`'s methods from a function that says `claim never panics`, as [proved.stet](proved.stet) does. That proves it for your own `combine`.
+- Your own functions may panic, as a sum does if it overflows. So for `summarize`, a `SummarizedForest`'s methods and `dropping_with`, that's [proved](proved.stet) with one `combine` that can't, a minimum. For `skeleton_with`, it's proved with one closure that can't, and with that closure it only refuses a node that doesn't exist. The same goes for a taxonomy's.
+- If your program says `must not panic`, call `summarize`, a `SummarizedForest`'s methods and `dropping_with` from a function that says `claim never panics`, as [proved.stet](proved.stet) does. That proves it for your own `combine`.
 
-**Where the proofs stop.** Skeletons and summaries are generic. Their proofs are checked for plain skeletons, for summaries that are Ints or u32s, and for the closures in this repository. A skeleton's own methods never read a summary, and are only checked for plain skeletons, apart from `nodes`, which is checked for Ints. Building a taxonomy is checked for both Int and Text ids, and each of its other calls for at least one of the two. Reordering is checked for Ints. To prove any of these for your own types, put a claim on a function of yours that calls the package.
+**Where the proofs stop.** Skeletons and summaries are generic. Their proofs are checked for plain skeletons, for summaries that are Ints or u32s, and for the closures in this repository. Only `dropping_with` reads a skeleton's summaries. It's checked for Ints and u32s, and on a numbered skeleton for Text, and that it keeps `summarize`'s stretches is checked for u32s. A skeleton's other methods are checked for plain skeletons, apart from `nodes`, which is checked for Ints. Building a taxonomy is checked for both Int and Text ids, and each of its other calls for at least one of the two. Reordering is checked for Ints. To prove any of these for your own types, put a claim on a function of yours that calls the package.
 
 **Checked each time an index is built,** as well as proved: that the order it chose for the nodes is depth first, and has each node once. A taxonomy also checks that each of its ids leads back to its own node, and its skeletons that each member has the right id.
 
 **Only tested:**
 - The order of a skeleton's trees, and of the branches under a node. For a taxonomy, also that reordering the rows and aliases doesn't change it, or any summary.
 - The order of the ids in an `UnknownIds` or a `NotInSkeleton`, which ids a taxonomy's `skeleton_with` names, and a taxonomy's `size`.
-- Which node an `UnknownNode` names, apart from those of `stretch` and `member`, and the wording of each failure.
+- Which node an `UnknownNode` names, apart from those of `stretch`, `member` and a drop, and the wording of each failure.
+- That dropping at once or in turn gives the same summaries, which takes an associative `combine`, and the same members for a taxonomy. Also that `combine` isn't called for edges that leave, and that the first skeleton is unchanged, which the language ensures.
 - That `value_of` and `skeleton_with`'s closure are called once for each edge, and that their failures are passed on.
 - That a climb through the index takes O(log n) steps, and that a long stretch takes few calls of `combine`. The other times under Speed are only measured, as is that a taxonomy's questions and skeletons don't scan or copy it.
 
-The tests also compare the package with a [plain model](tests/model.stet), on random forests of each shape, with groups and choices of dozens of nodes, and apart from summaries and groups, on every forest of up to four nodes. [A script](test/million_nodes.stet) checks common ancestors, paths, skeletons and summaries on a million nodes. Taxonomies are compared with the same model, with both kinds of id, and their refusals with [a second one](tests/taxonomy_model.stet). [Another script](test/million_rows.stet) indexes and refuses a million rows.
+The tests also compare the package with a [plain model](tests/model.stet), on random forests of each shape, with groups and choices of dozens of nodes, and apart from summaries and groups, on every forest of up to four nodes. [A script](test/million_nodes.stet) checks common ancestors, paths, skeletons and summaries on a million nodes. Taxonomies are compared with the same model, with both kinds of id, and their refusals with [a second one](tests/taxonomy_model.stet). [Another script](test/million_rows.stet) indexes and refuses a million rows. Drops are compared with the model and with skeletons built afresh, for every drop from every forest of up to four nodes, on random forests and taxonomies, and on [a million members](test/million_drops.stet).

@@ -3,9 +3,9 @@
 part of ancestors
 
 // The skeleton of the chosen nodes that aren't in a list, which may repeat and be in any order. So
-// a dropped node stays if it's a fork between those that remain, and any other fork leaves. Its
-// edges have a length, and no other summary. This fails for the first node that isn't a member, and
-// takes time that's linear in the members and the list.
+// a member that's not chosen, or no longer is, stays only if it's a fork between those that remain.
+// Its edges have a length, and no other summary. This fails for the first node that isn't a member,
+// and takes time that's linear in the members and the list.
 pub fn Skeleton.dropping(self, dropped: [Int]) -> Skeleton<()> fails UnknownNode {
   spec forest = @original
 
