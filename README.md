@@ -184,6 +184,10 @@ Dropping takes time that's linear in the skeleton and the list, whatever the siz
 ## What's proved, and what's tested
 **Proved** for every forest, in terms of following the given parent links one at a time. [src/meaning.stet](src/meaning.stet) defines those terms, and [src/order.stet](src/order.stet) says what a valid forest is.
 
+Two limits apply throughout:
+- **Types.** Skeletons, summaries and taxonomies are generic, and are proved only for the types and functions that this repository gives them. Building a taxonomy is proved for both Int and Text ids, and each other rule about it for at least one of the two. Each rule about summaries is proved for Ints or u32s, and a numbered skeleton's `dropping_with` for Text too. A skeleton's other methods don't read its summaries, and may be proved for just one type of them. To prove a rule for your own types, state that rule as a claim on a function of yours that calls the package.
+- **Your functions.** The proofs cover those that have no side effects. They allow `combine` to group a stretch's edges in any way, and nothing checks that it's associative.
+
 Building the index:
 - `Forest(parents)` accepts every valid forest within the size limit, and keeps exactly the links that it was given.
 - It refuses everything else, and names a real fault: too many nodes, the lowest node with an unknown parent, or if there's none, the lowest node on a cycle.
@@ -203,15 +207,15 @@ Skeletons:
 - A skeleton's own `common_ancestor`, `is_ancestor` and `distance` give the forest's answers. They and `member` fail for just the nodes that it didn't keep. `member` and `index_of` find the right member.
 
 Summaries:
-- A summary from `stretch`, or on an edge of a `SummarizedForest`'s skeleton, combines the values of that stretch's edges: each once, in order, and nothing else. The proof allows any grouping, and nothing checks that your `combine` is associative.
-- `stretch` fails unless its first node is at or above its second, and for no other reason. Its `UnknownNode` names one of the two that doesn't exist, and if both do, its `NotAnAncestor` names them.
-- Those values are what `value_of` returns, and `skeleton_with` gives each edge what your closure returns for its two ends. This covers closures that have no side effects.
+- A summary from `stretch`, or on an edge of a `SummarizedForest`'s skeleton, combines the values of that stretch's edges: each once, in order, and nothing else.
+- Those values are what `value_of` returns, and `skeleton_with` gives each edge what your closure returns for its two ends.
+- `stretch` succeeds exactly when both nodes exist, and the first is at or above the second. An `UnknownNode` names the one that doesn't exist, or either if neither does. A `NotAnAncestor` names both, and only if they exist.
 
 Dropping, from a forest's skeleton or a taxonomy's:
-- The result is the same forest's skeleton for the chosen nodes that weren't listed, so all that's said above of skeletons holds for it. The members that remain keep their order.
-- With `dropping_with`, an edge's summary combines those of the edges that it replaces: each once, in order, and nothing else, in any grouping.
+- The result is the same forest's skeleton for the chosen nodes that weren't listed, so all that's said above of skeletons holds for it. That includes keeping a listed node that's still a fork. The members that remain keep their order.
+- With `dropping_with`, an edge's summary combines those of the edges that it replaces: each once, in order, and nothing else.
 - It fails exactly when the list has something that isn't a member. A numbered skeleton names the first such node, and a taxonomy's names all such ids, once each.
-- For numbered skeletons with just lengths, a drop gives the very members that the forest would for the smaller choice. Dropping some chosen nodes and then others gives the same members as dropping them all at once, in any order.
+- For numbered skeletons with just lengths, a drop gives the same `members` as asking the forest for the smaller skeleton. Dropping some chosen nodes and then others gives the same members as dropping them all at once, in any order.
 - If a numbered skeleton's summaries came from `summarize`, and you drop with the same `combine`, they still cover just their stretches of the forest.
 
 Taxonomies, in the terms of [src/source_meaning.stet](src/source_meaning.stet):
@@ -222,12 +226,13 @@ Taxonomies, in the terms of [src/source_meaning.stet](src/source_meaning.stet):
 - Reordering the rows and aliases changes no refusal, no current id and no parent.
 
 Panics:
-- `Forest(parents)`, the questions above, `Forest.skeleton` and a skeleton's methods other than `dropping_with` always finish, and never panic, unless memory runs out.
-- So do `Taxonomy(rows, aliases)` and the same calls on a taxonomy and its skeletons.
-- Your own functions may panic, as a sum does if it overflows. So for `summarize`, a `SummarizedForest`'s methods and `dropping_with`, that's [proved](proved.stet) with one `combine` that can't, a minimum. For `skeleton_with`, it's proved with one closure that can't, and with that closure it only refuses a node that doesn't exist. The same goes for a taxonomy's.
-- If your program says `must not panic`, call `summarize`, a `SummarizedForest`'s methods and `dropping_with` from a function that says `claim never panics`, as [proved.stet](proved.stet) does. That proves it for your own `combine`.
+- Building a forest or a taxonomy, asking about its ancestors and paths, and its plain `skeleton` always finish, and never panic unless memory runs out. The same goes for a skeleton's own methods, apart from `dropping_with`.
+- The other calls run your functions, which may panic, as a sum does if it overflows. They're `summarize`, a summarized forest's or taxonomy's `stretch` and `skeleton`, `skeleton_with` and `dropping_with`. Each is [proved](proved.stet) to finish without a panic for one function that can't panic, a minimum. With that function, `skeleton_with` only refuses a node or an id that doesn't exist.
 
-**Where the proofs stop.** Skeletons and summaries are generic. Their proofs are checked for plain skeletons, for summaries that are Ints or u32s, and for the closures in this repository. Only `dropping_with` reads a skeleton's summaries. It's checked for Ints and u32s, and on a numbered skeleton for Text, and that it keeps `summarize`'s stretches is checked for u32s. A skeleton's other methods are checked for plain skeletons, apart from `nodes`, which is checked for Ints. Building a taxonomy is checked for both Int and Text ids, and each of its other calls for at least one of the two. Reordering is checked for Ints. To prove any of these for your own types, put a claim on a function of yours that calls the package.
+**If your program says `must not panic`:**
+- It can use a `Forest`, but **`stet release` refuses it if it builds a `Taxonomy`.** Say `must only panic explicitly` there instead.
+- Call `summarize`, a `SummarizedForest`'s methods and `dropping_with` from a function that says `claim never panics`, as [proved.stet](proved.stet) does. The prover then checks them with your own `combine`.
+- If that function is given its `SummarizedForest`, it also needs `proved require summarized.is_valid()`. The function that makes one can say `claim result.is_valid()`.
 
 **Checked each time an index is built,** as well as proved: that the order it chose for the nodes is depth first, and has each node once. A taxonomy also checks that each of its ids leads back to its own node, and its skeletons that each member has the right id.
 
@@ -235,8 +240,10 @@ Panics:
 - The order of a skeleton's trees, and of the branches under a node. For a taxonomy, also that reordering the rows and aliases doesn't change it, or any summary.
 - The order of the ids in an `UnknownIds` or a `NotInSkeleton`, which ids a taxonomy's `skeleton_with` names, and a taxonomy's `size`.
 - Which node an `UnknownNode` names, apart from those of `stretch`, `member` and a drop, and the wording of each failure.
-- That dropping at once or in turn gives the same summaries, which takes an associative `combine`, and the same members for a taxonomy. Also that `combine` isn't called for edges that leave, and that the first skeleton is unchanged, which the language ensures.
+- That dropping at once or in turn gives the same summaries. This needs an associative `combine`, so sums of floats may differ in their last digits.
+- For a taxonomy, that dropping at once or in turn gives the same members, and that a drop gives the same summaries as building the smaller skeleton afresh.
+- That a drop doesn't call `combine` for edges that leave, and doesn't change the skeleton that you started from. The language also ensures the second.
 - That `value_of` and `skeleton_with`'s closure are called once for each edge, and that their failures are passed on.
 - That a climb through the index takes O(log n) steps, and that a long stretch takes few calls of `combine`. The other times under Speed are only measured, as is that a taxonomy's questions and skeletons don't scan or copy it.
 
-The tests also compare the package with a [plain model](tests/model.stet), on random forests of each shape, with groups and choices of dozens of nodes, and apart from summaries and groups, on every forest of up to four nodes. [A script](test/million_nodes.stet) checks common ancestors, paths, skeletons and summaries on a million nodes. Taxonomies are compared with the same model, with both kinds of id, and their refusals with [a second one](tests/taxonomy_model.stet). [Another script](test/million_rows.stet) indexes and refuses a million rows. Drops are compared with the model and with skeletons built afresh, for every drop from every forest of up to four nodes, on random forests and taxonomies, and on [a million members](test/million_drops.stet).
+The tests also compare the package with a [plain model](tests/model.stet), on random forests of each shape, with lists of dozens of nodes. All but summaries and `common_ancestor_of_all` are also compared on every forest of up to four nodes. [A script](test/million_nodes.stet) checks common ancestors, paths, skeletons and summaries on a million nodes. Taxonomies are compared with the same model, with both kinds of id, and their refusals with [a second one](tests/taxonomy_model.stet). [Another script](test/million_rows.stet) indexes and refuses a million rows. Drops are compared with the model and with skeletons built afresh, for every drop from every forest of up to four nodes, on random forests and taxonomies, and on [a million members](test/million_drops.stet).
