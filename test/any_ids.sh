@@ -62,7 +62,7 @@ fn main() {
 }
 END
 
-if ! stet prove --json | grep -q '"all_claims":\[\]'; then
+if ! stet prove --json 2> /dev/null | grep -q '"all_claims":\[\]'; then
   echo "The release had to prove some of the package's claims:"
   stet prove -v
   exit 1
