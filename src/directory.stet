@@ -37,11 +37,16 @@ pub fn Directory.new(take ids: List<Id>) -> Directory<Id> {
 
 // Adds other names for its nodes.
 pub fn Directory.with_aliases(take self, aliases: [(Id, Int)]) -> Directory<Id> {
-  proved require aliases.all_distinct(pair => pair.0)
-  proved require every pair in aliases { not @has(pair.0) and 0 <= pair.1 < @ids.size }
+  spec are_distinct = aliases.all_distinct(pair => pair.0)
 
+  require every pair in aliases { not @has(pair.0) and 0 <= pair.1 < @ids.size }
+
+  claim never panics
   claim result.ids == @ids
-  claim every pair in aliases { result.find(pair.0) == pair.1 }
+  claim if are_distinct {
+    every pair in aliases { result.find(pair.0) == pair.1 }
+  }
+
   claim every id: Id {
     result.find(id) == @find(id) or any pair in aliases { pair.0 == id }
   }
@@ -54,7 +59,9 @@ pub fn Directory.with_aliases(take self, aliases: [(Id, Int)]) -> Directory<Id> 
       nodes.get(id) == before.get(id) or any i in 0..done { aliases[i].0 == id }
     }
 
-    invariant every i in 0..done { nodes.get(aliases[i].0) == aliases[i].1 }
+    invariant if are_distinct {
+      every i in 0..done { nodes.get(aliases[i].0) == aliases[i].1 }
+    }
 
     nodes[alias] = node
   }

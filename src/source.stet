@@ -1,4 +1,7 @@
 // Checks a taxonomy's rows and aliases, and turns them into a numbered forest.
+//
+// A stage's claims hold if it `is_ready`, which the stages before it ensure. A `proved require`
+// would be proved again in each user's project, and could stop their release.
 
 part source_meaning, source_lemmas, reorder_lemmas
 
@@ -63,10 +66,10 @@ pub fn Source.directory(self) -> Directory<Id> fails InvalidTaxonomy<Id> {
 
 // Each alias's own target.
 fn Source.targets(self, entries: Directory<Id>) -> Map<Id, Id> fails InvalidTaxonomy<Id> {
-  proved require every id: Id { entries.has(id) == @is_entry(id) }
+  spec is_ready = every id: Id { entries.has(id) == @is_entry(id) }
 
-  claim if fails fault { @is_right_refusal(fault) }
-  claim if succeeds { @is_sound_up_to(3) }
+  claim if is_ready and fails fault { @is_right_refusal(fault) }
+  claim if is_ready and succeeds { @is_sound_up_to(3) }
   claim if succeeds {
     every id: Id { result.get(id) == next(@aliases, id) }
   }
@@ -75,7 +78,7 @@ fn Source.targets(self, entries: Directory<Id>) -> Map<Id, Id> fails InvalidTaxo
     every pair in @aliases { result.get(pair.0) == pair.1 }
   }
 
-  claim if succeeds {
+  claim if is_ready and succeeds {
     every pair in @aliases { not @is_entry(pair.0) and @is_known(pair.1) }
   }
 
@@ -96,12 +99,16 @@ fn Source.targets(self, entries: Directory<Id>) -> Map<Id, Id> fails InvalidTaxo
 
 // Lists each alias once, with the entry at the end of its chain.
 fn Source.chain_ends(self, targets: Map<Id, Id>) -> List<(Id, Id)> fails InvalidTaxonomy<Id> {
-  proved require @is_sound_up_to(3), every id: Id { targets.get(id) == next(@aliases, id) }
-  proved require every pair in @aliases { @is_known(pair.1) }
+  spec is_ready = @is_sound_up_to(3)
+    and (every id: Id { targets.get(id) == next(@aliases, id) })
+    and every pair in @aliases { @is_known(pair.1) }
 
-  claim if fails fault { @is_right_refusal(fault) }
-  claim if succeeds { @is_sound_up_to(4) and result.all_distinct(end => end.0) }
-  claim if succeeds {
+  require every pair in @aliases { targets.has(pair.0) }
+
+  claim never panics
+  claim if is_ready and fails fault { @is_right_refusal(fault) }
+  claim if is_ready and succeeds { @is_sound_up_to(4) and result.all_distinct(end => end.0) }
+  claim if is_ready and succeeds {
     every end in result {
       @is_alias(end.0) and @current(end.0) == end.1 and @is_entry(end.1)
     }
@@ -117,14 +124,16 @@ fn Source.chain_ends(self, targets: Map<Id, Id>) -> List<(Id, Id)> fails Invalid
   retired = Directory(@aliases.map(pair => pair.0))
   prove every id: Id { retired.has(id) == @is_alias(id) }
   links = retired.ids.map(alias => retired.find(targets[alias]))
-  proof lowest_loop_is_first(self, retired, links)
+  proof if is_ready { lowest_loop_is_first(self, retired, links) }
   chains = index(links, retired, alias => :alias_loop(alias))
 
   prove every node, alias in retired.ids {
-    chains.follow(node, chains.depth_of(node)) is some(root)
-      and chains.has(root)
-      and targets.get(retired.ids[root]) == @current(alias)
-      and not @is_alias(@current(alias))
+    if is_ready {
+      chains.follow(node, chains.depth_of(node)) is some(root)
+        and chains.has(root)
+        and targets.get(retired.ids[root]) == @current(alias)
+        and not @is_alias(@current(alias))
+    }
   } by {
     chain_ends_at_root(@aliases, retired, links, chains, node, @aliases.size)
   }
@@ -137,29 +146,31 @@ fn Source.chain_ends(self, targets: Map<Id, Id>) -> List<(Id, Id)> fails Invalid
 
 // The forest that the rows describe, given their directory.
 pub fn Source.forest(self, entries: Directory<Id>) -> Forest fails InvalidTaxonomy<Id> {
-  proved require @is_sound_up_to(4), @is_numbered_by(entries)
+  spec is_ready = @is_sound_up_to(4) and @is_numbered_by(entries)
 
-  claim if fails fault { @is_right_refusal(fault) }
-  claim if succeeds { @is_sound() and result.size() == entries.ids.size }
-  claim if succeeds {
+  claim if succeeds { result.size() == entries.ids.size }
+  claim if is_ready and fails fault { @is_right_refusal(fault) }
+  claim if is_ready and succeeds { @is_sound() }
+  claim if is_ready and succeeds {
     every row in @rows {
       entries.find(row.0) is some(node) and @is_link_for(row, entries, result.link(node))
     }
   }
 
   parents = @parents(entries)
-  prove are_numbered(@links(), entries, parents)
-  proof cycles_match(@links(), entries, parents)
+  prove if is_ready { are_numbered(@links(), entries, parents) }
+  proof if is_ready { cycles_match(@links(), entries, parents) }
   index(parents, entries, id => :cycle(id))
 }
 
 // Each node's parent.
 fn Source.parents(self, entries: Directory<Id>) -> List<Int?> fails InvalidTaxonomy<Id> {
-  proved require @is_sound_up_to(4), @is_numbered_by(entries)
+  spec is_ready = @is_sound_up_to(4) and @is_numbered_by(entries)
 
-  claim if fails fault { @is_right_refusal(fault) }
-  claim if succeeds { @is_sound_up_to(6) and result.size == entries.ids.size }
-  claim if succeeds {
+  claim if succeeds { are_links_of(result, entries) }
+  claim if is_ready and fails fault { @is_right_refusal(fault) }
+  claim if is_ready and succeeds { @is_sound_up_to(6) }
+  claim if is_ready and succeeds {
     every row in @rows {
       entries.find(row.0) is some(node) and @is_link_for(row, entries, result[node])
     }
@@ -175,19 +186,21 @@ fn Source.parents(self, entries: Directory<Id>) -> List<Int?> fails InvalidTaxon
     if row.1 is some(parent) { entries.has(parent) }
   }
 
-  prove @is_sound_up_to(5)
+  prove if is_ready { @is_sound_up_to(5) }
 
   // One row is kept for each entry, and any other has to mean the same.
   links = @rows.map(row => numbered(row, entries))
-  prove every i, row in @rows {
-    entries.find(row.0) == links[i].0
-      and entries.ids[links[i].0] == row.0
-      and @is_link_for(row, entries, links[i].1)
+  prove if is_ready {
+    every i, row in @rows {
+      entries.find(row.0) == links[i].0
+        and entries.ids[links[i].0] == row.0
+        and @is_link_for(row, entries, links[i].1)
+    }
   }
 
   var parents = List<Int?>.filled(entries.ids.size, none)
   for done, (node, parent) in links {
-    invariant parents.size == entries.ids.size
+    invariant are_links_of(parents, entries)
     invariant every i in 0..done {
       any j in 0..done {
         links[j].0 == links[i].0 and parents[links[i].0] == links[j].1
@@ -199,17 +212,21 @@ fn Source.parents(self, entries: Directory<Id>) -> List<Int?> fails InvalidTaxon
 
   prove every i, row in @rows {
     every j in 0..links.size {
-      if links[i].0 == links[j].0 and links[i].1 != links[j].1 { @has_fault(:rows_disagree(row.0)) }
+      if is_ready and links[i].0 == links[j].0 and links[i].1 != links[j].1 {
+        @has_fault(:rows_disagree(row.0))
+      }
     }
   }
 
   prove every link in links {
-    if parents[link.0] != link.1 { @has_fault(:rows_disagree(entries.ids[link.0])) }
+    if is_ready and parents[link.0] != link.1 { @has_fault(:rows_disagree(entries.ids[link.0])) }
   }
 
   disputed = links.filter(((node, parent)) => parents[node] != parent).map(link => link.0)
   prove every id: Id {
-    if @has_fault(:rows_disagree(id)) { entries.find(id) is some(node) and disputed.has(node) }
+    if is_ready and @has_fault(:rows_disagree(id)) {
+      entries.find(id) is some(node) and disputed.has(node)
+    }
   }
 
   if disputed.min() is some(node) { fail :rows_disagree(entries.ids[node]) }
@@ -226,12 +243,21 @@ fn numbered<Id: Key + Ordered + Copy + Owned>(
   (node, if parent == node { none } else { parent })
 }
 
+// Whether each of a directory's nodes has a link, which is none or leads to one of them.
+fn are_links_of<Id: Key + Ordered + Copy + Owned>(links: [Int?], names: Directory<Id>) -> Bool {
+  links.size == names.ids.size and links.all(link => 0 <= (link else 0) < links.size)
+}
+
 // Indexes links between a directory's nodes, or fails with `on_cycle` of the lowest id on a cycle.
 fn index<Id: Key + Ordered + Copy + Owned>(
   links: [Int?],
   names: Directory<Id>,
   on_cycle: fn(Id) -> InvalidTaxonomy<Id>,
 ) -> Forest fails InvalidTaxonomy<Id> {
+  require are_links_of(links, names)
+
+  claim never panics
+
   Forest(links) catch fault {
     match fault {
       :cycle(node) => fail on_cycle(names.ids[node])

@@ -132,6 +132,8 @@ pub spec fn Source.is_reordered_as(self, other: Source<Id>) -> Bool {
 
 // If an id has several links, this takes the lowest, so that their order doesn't matter.
 spec fn next<Id: Ordered + Copy>(links: [(Id, Id)], id: Id) -> Id? {
+  opaque
+
   claim if result is some(target) {
     links.has((id, target)) and every link in links { link.0 != id or target <= link.1 }
   } else {
