@@ -3,7 +3,7 @@
 
 part of ancestors
 
-// A forest with a value on each edge. It summarizes a stretch in O(log depth) calls of `combine`.
+// A forest with a value on each edge. It summarizes a stretch in O(log n) calls of `combine`.
 pub type SummarizedForest<Summary: Owned + Copy> {
   pub readonly forest: Forest,
   hops: Hops<Summary>,
@@ -24,8 +24,8 @@ fn Combiner.join(self, upper: Summary, lower: Summary) -> Summary {
   @combine(upper, lower)
 }
 
-// A climb leaves a node either by its own edge or by its one shortcut. The shortcuts are
-// skew-binary jump pointers: down from a root, their lengths go 1, 1, 3, 1, 1, 3, 7 and so on.
+// A climb leaves a node either by its own edge or by its one shortcut, which spans the edges above
+// its run (see `Chains.run_starts`). A run never leaves its chain, so no branch repeats its trunk.
 type WaysUp<Summary: Owned + Copy> { edge: Hop<Summary>, shortcut: Hop<Summary> }
 type Hop<Summary: Owned + Copy> { top: u32, summary: Summary }
 
@@ -43,7 +43,7 @@ NotAnAncestor<Node: Owned + Copy + Shown> is Shown {
 //
 // `combine(upper, lower)` joins the summaries of two stretches, where the upper one ends at the top
 // of the lower. It has to be associative, but needn't be commutative. Two summaries are kept for
-// each node, so they should stay small, as a sum or a minimum does.
+// each node, and each edge is in O(log n) of them.
 pub fn Forest.summarize<Summary: Owned + Copy, E>(
   take self,
   value_of: fn(Int) -> Summary fails E,
@@ -63,6 +63,7 @@ pub fn Forest.summarize<Summary: Owned + Copy, E>(
 
   var hops = Hops<Summary> { combiner: Combiner { combine }, ways_up: [] }
   hops.ways_up.reserve_exact(@size())
+  starts = @chains.run_starts()
   for at, node in @nodes {
     invariant hops.ways_up.size == at and hops.are_true(self)
     invariant every done in 0..at {
@@ -73,7 +74,7 @@ pub fn Forest.summarize<Summary: Owned + Copy, E>(
 
     ways = @chains.ancestor(at, 1).map(parent => {
       edge = Hop { top: u32(parent), summary: value_of(node) }
-      WaysUp { shortcut: hops.shortcut_from(edge, @chains), edge }
+      WaysUp { shortcut: hops.shortcut_from(edge, starts[at]), edge }
     })
 
     spec before = hops
@@ -84,18 +85,19 @@ pub fn Forest.summarize<Summary: Owned + Copy, E>(
   SummarizedForest { forest: self, hops }
 }
 
-// If the two shortcuts above an edge are equally long, the new one spans them and the edge.
-// Otherwise it's just the edge.
-fn Hops.shortcut_from(self, edge: Hop<Summary>, chains: Chains) -> Hop<Summary> {
+// Joins an edge to the shortcuts for the rest of its run, of which there are at most two.
+fn Hops.shortcut_from(self, edge: Hop<Summary>, start: Int) -> Hop<Summary> {
   claim @is_shortcut_from(edge, result)
 
-  near = @ways_up[edge.top]?.shortcut else return edge
-  far = @ways_up[near.top]?.shortcut else return edge
-  middle = chains.depth(near.top)
-  if chains.depth(edge.top) - middle != middle - chains.depth(far.top) { return edge }
+  if edge.top < start { return edge }
 
-  above = @combiner.join(far.summary, near.summary)
-  Hop { top: far.top, summary: @combiner.join(above, edge.summary) }
+  near = @ways_up[edge.top]?.shortcut else return edge
+  if near.top >= start and @ways_up[near.top] is some(WaysUp { shortcut: far, .. }) {
+    above = @combiner.join(far.summary, near.summary)
+    return Hop { top: far.top, summary: @combiner.join(above, edge.summary) }
+  }
+
+  Hop { top: near.top, summary: @combiner.join(near.summary, edge.summary) }
 }
 
 // Combines the values of the edges from `top` down to `bottom`, in that order. Returns none if

@@ -26,11 +26,15 @@ spec fn Hops.are_true_at(self, forest: Forest, at: Int) -> Bool {
     and @summarizes_between(forest, ways.shortcut.summary, ways.shortcut.top, at)
 }
 
-// What `shortcut_from` may return. Which of the two it chooses only matters for speed.
+// What `shortcut_from` may return. Which of the three it chooses only matters for speed.
 spec fn Hops.is_shortcut_from(self, edge: Hop<Summary>, shortcut: Hop<Summary>) -> Bool {
   if identical(shortcut, edge) { return true }
 
   some(some(WaysUp { shortcut: near, .. })) = @ways_up.get(edge.top) else return false
+  if shortcut.top == near.top and @combines_to(near.summary, edge.summary, shortcut.summary) {
+    return true
+  }
+
   some(some(WaysUp { shortcut: far, .. })) = @ways_up.get(near.top) else return false
   shortcut.top == far.top
     and @combiner.join(far.summary, near.summary) returns _
@@ -133,16 +137,21 @@ proof fn new_hops_are_true<Summary: Owned + Copy>(
     }
   }
 
-  // A new shortcut is the new edge, or joins two earlier shortcuts to it.
+  // A new shortcut is the new edge, or joins one or two earlier shortcuts to it.
   if hops.ways_up[at] is some(WaysUp { edge, shortcut }) {
     prove hops.summarizes_between(forest, edge.summary, edge.top, at)
     if not identical(shortcut, edge)
-        and before.ways_up.get(edge.top) is some(some(WaysUp { shortcut: near, .. }))
-        and before.ways_up.get(near.top) is some(some(WaysUp { shortcut: far, .. })) {
-      prove hops.are_true_at(forest, edge.top) and hops.are_true_at(forest, near.top)
-      spec both = hops.combiner.join(far.summary, near.summary)
-      stretches_join(forest, hops, far.summary, near.summary, both, far.top, near.top, edge.top)
-      stretches_join(forest, hops, both, edge.summary, shortcut.summary, far.top, edge.top, at)
+        and before.ways_up.get(edge.top) is some(some(WaysUp { shortcut: near, .. })) {
+      spec whole = shortcut.summary
+      prove hops.are_true_at(forest, edge.top)
+      if shortcut.top == near.top and hops.combines_to(near.summary, edge.summary, whole) {
+        stretches_join(forest, hops, near.summary, edge.summary, whole, near.top, edge.top, at)
+      } else if before.ways_up.get(near.top) is some(some(WaysUp { shortcut: far, .. })) {
+        prove hops.are_true_at(forest, near.top)
+        spec both = hops.combiner.join(far.summary, near.summary)
+        stretches_join(forest, hops, far.summary, near.summary, both, far.top, near.top, edge.top)
+        stretches_join(forest, hops, both, edge.summary, whole, far.top, edge.top, at)
+      }
     }
   }
 

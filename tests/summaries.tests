@@ -144,3 +144,27 @@ test "a long stretch is summarized in a few hops, and not an edge at a time" {
     expect summarized.stretch(node, last) is some(levels) and levels <= limit
   }
 }
+
+// Each line is a third as long as the one before, and hangs from just above its middle. So each is
+// a side branch, and a climb from the last has a long way to go in every line.
+fn staircase(line_count: Int) -> List<Int?> {
+  var parents = List<Int?>(), hook: Int? = none
+  for step in reverse 0..line_count {
+    (start, size) = (parents.size, 3.pow(step))
+    for i in 0..size {
+      parents.push(if i == 0 { hook } else { start + i - 1 })
+    }
+
+    hook = start + max(size / 2 - step, 0)
+  }
+
+  parents
+}
+
+test "a stretch across many branches takes O(log n) hops in all, and not that many for each" {
+  (parents, bits) = (staircase(10), 15)
+  summarized = Forest(parents).summarize(_ => 0, nesting)
+  for node in 1..parents.size {
+    expect summarized.stretch(0, node) is some(levels) and levels <= 2 * bits
+  }
+}
