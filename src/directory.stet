@@ -4,11 +4,25 @@ pub type Directory<Id: Key + Ordered + Copy + Owned> {
   // Each node's id. They're in order, so whatever goes by node number also goes by id.
   pub readonly ids: List<Id>,
   nodes: Map<Id, Int>,  // The node for each of those ids, and for each alias.
+
+  // Each alias's current id. A skeleton shares this, and nothing else that's here.
+  pub readonly aliases: Frozen<Map<Id, Id>>,
 } where is_consistent(ids, nodes)
+  claim has_current_ids(@aliases, @ids, @nodes)
 
 fn is_consistent<Id: Key>(ids: [Id], nodes: Map<Id, Int>) -> Bool {
   (every node, id in ids { nodes.get(id) == node })
     and every _, node in nodes { 0 <= node < ids.size }
+}
+
+spec fn has_current_ids<Id: Key + Copy>(
+  aliases: Map<Id, Id>,
+  ids: [Id],
+  nodes: Map<Id, Int>,
+) -> Bool {
+  every id: Id {
+    (aliases.get(id) else id) == (ids.get(nodes.get(id) else -1) else id)
+  }
 }
 
 // Numbers some ids, which may repeat and be in any order.
@@ -32,7 +46,7 @@ pub fn Directory.new(take ids: List<Id>) -> Directory<Id> {
     nodes[id] = node
   }
 
-  Directory { ids, nodes }
+  Directory { ids, nodes, aliases: Frozen.of(Map()) }
 }
 
 // Adds other names for its nodes.
@@ -51,9 +65,9 @@ pub fn Directory.with_aliases(take self, aliases: [(Id, Int)]) -> Directory<Id> 
     result.find(id) == @find(id) or any pair in aliases { pair.0 == id }
   }
 
-  Directory { ids, nodes: own } = take self
+  Directory { ids, nodes: own, aliases: earlier } = take self
   spec before = own
-  var nodes = own
+  var nodes = own, current_ids = copy earlier.value
   for done, (alias, node) in aliases {
     invariant every id: Id {
       nodes.get(id) == before.get(id) or any i in 0..done { aliases[i].0 == id }
@@ -63,10 +77,13 @@ pub fn Directory.with_aliases(take self, aliases: [(Id, Int)]) -> Directory<Id> 
       every i in 0..done { nodes.get(aliases[i].0) == aliases[i].1 }
     }
 
+    invariant has_current_ids(current_ids, ids, nodes)
+
     nodes[alias] = node
+    current_ids[alias] = ids[node]
   }
 
-  Directory { ids, nodes }
+  Directory { ids, nodes, aliases: Frozen.of(current_ids) }
 }
 
 pub spec fn Directory.is_in_order(self) -> Bool {

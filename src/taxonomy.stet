@@ -19,7 +19,7 @@ UnknownIds<Id: Owned + Shown> is Shown {
 // Any number of rooted trees, whose ids are whole numbers or text. It can't be changed once it's
 // built.
 pub type Taxonomy<Id: Key + Ordered + Copy + Owned> {
-  directory: Frozen<Directory<Id>>,  // Its skeletons share this, so that they don't copy it.
+  directory: Frozen<Directory<Id>>,  // Its copies share this, as when it's summarized.
   forest: Forest,
 } where directory.ids.size == forest.size()
 

@@ -12,7 +12,7 @@ pub fn TaxonomySkeleton.dropping(self, dropped: [Id]) -> TaxonomySkeleton<Id, ()
   claim if fails refusal { @is_refusal_of(refusal, dropped) }
   claim if succeeds { @leaves(result, dropped) }
 
-  with_ids(@numbered_without(dropped), @directory, (_, _) => ())
+  @without(dropped, (_, _) => ())
 }
 
 // The same, but keeps the edges' summaries, and joins them as `Skeleton.dropping_with` does.
@@ -33,7 +33,7 @@ pub fn TaxonomySkeleton.dropping_with<Id, Summary: Owned + Copy>(
   }
 
   combiner = Combiner { combine }
-  with_ids(@numbered_without(dropped), @directory, (top, bottom) => {
+  @without(dropped, (top, bottom) => {
     way = @numbered.way_down(top, bottom)
     proof ids_keep_way(self, way)
     summary = combiner.join_edges(@members, way)
@@ -44,6 +44,26 @@ pub fn TaxonomySkeleton.dropping_with<Id, Summary: Owned + Copy>(
   })
 }
 
+// The smaller skeleton, in which each edge has the summary for its two node numbers.
+fn TaxonomySkeleton.without<Id, Summary, Other: Owned>(
+  self,
+  dropped: [Id],
+  summary_of: fn(Int, Int) -> Other,
+) -> TaxonomySkeleton<Id, Other> fails NotInSkeleton<Id> {
+  numbered = @numbered_without(dropped)
+  members = with_ids(numbered, node => @id_of(node), summary_of)
+
+  // This makes the proof much quicker.
+  prove every i, plain in numbered.members { is_named_member(@directory.ids, plain, members[i]) }
+  TaxonomySkeleton {
+    indexes: indexes_of(members),
+    members,
+    numbered,
+    aliases: @aliases,
+    directory: @directory,
+  }
+}
+
 fn TaxonomySkeleton.numbered_without(self, dropped: [Id]) -> Skeleton<()> fails NotInSkeleton<Id> {
   claim succeeds == every id in dropped { @has(id) }
   claim if fails refusal { @is_refusal_of(refusal, dropped) }
@@ -51,7 +71,11 @@ fn TaxonomySkeleton.numbered_without(self, dropped: [Id]) -> Skeleton<()> fails 
     @numbered.original.is_skeleton_of(result, @nodes_left(dropped))
   }
 
-  nodes = dropped.map(id => @directory.find(id) else fail @refusal(dropped))
+  claim if succeeds {
+    every member in result.members { @numbered.has(member.node) }
+  }
+
+  nodes = dropped.map(id => @node_of(id) else fail @refusal(dropped))
   prove nodes == dropped.map(id => @node(id))
   @numbered.dropping(nodes) catch _ { fail @refusal(dropped) }
 }

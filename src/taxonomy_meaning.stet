@@ -58,6 +58,15 @@ spec fn is_named_member<Id: Key + Copy + Owned, Summary: Owned>(
     and member.edge?.length == plain.edge?.length
 }
 
+// Whether a map has just the members' ids, each with an index where it's found.
+spec fn are_indexes<Id: Key + Owned, Summary: Owned>(
+  indexes: Map<Id, Int>,
+  members: [Member<Summary, Id>],
+) -> Bool {
+  (every member in members { indexes.has(member.node) })
+    and every id, i in indexes { 0 <= i < members.size and members[i].node == id }
+}
+
 // Whether an id's entry is a member.
 pub spec fn TaxonomySkeleton.has(self, id: Id) -> Bool {
   any member in @members { member.node == @directory.current(id) }

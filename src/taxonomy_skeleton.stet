@@ -3,15 +3,18 @@
 part of ancestors
 
 // The chosen entries and their pairwise deepest common ancestors. It can outlive its taxonomy, and
-// keeps just the taxonomy's ids alive, since it has to know the aliases.
+// then keeps nothing of it but the aliases and their current ids.
 pub type TaxonomySkeleton<Id: Key + Ordered + Copy + Owned, Summary: Owned> {
   // Each member is followed at once by all of its descendants.
   pub readonly members: List<Member<Summary, Id>>,
-  numbered: Skeleton<()>,  // The same members, in the same order.
-  directory: Frozen<Directory<Id>>,
-}
-  where members.size == numbered.members.size
-    and every i, member in numbered.members { directory.ids.get(member.node) == members[i].node }
+  numbered: Skeleton<()>,        // The same members, in the same order.
+  indexes: Map<Id, Int>,         // Where each id is in `members`.
+  aliases: Frozen<Map<Id, Id>>,  // It shares these with the taxonomy, so as not to copy them.
+
+  // The taxonomy's. Only claims can read this, and it takes no memory.
+  directory: ProofOnly<Frozen<Directory<Id>>>,
+} where members.size == numbered.members.size
+  claim are_indexes(@indexes, @members) and identical(@aliases, @directory.aliases)
   claim every i, plain in @numbered.members { is_named_member(@directory.ids, plain, @members[i]) }
 
 // A skeleton's question fails with this if any of its ids aren't members, whether or not the
@@ -76,34 +79,55 @@ fn Taxonomy.skeleton_by_nodes<Id, Summary: Owned, E>(
     }
   }
 
-  with_ids(@ask(chosen, nodes => @forest.skeleton(nodes)), @directory, summary_of)
+  numbered = @ask(chosen, nodes => @forest.skeleton(nodes))
+  members = with_ids(numbered, node => @id_of(node), summary_of)
+  TaxonomySkeleton {
+    indexes: indexes_of(members),
+    members,
+    numbered,
+    aliases: @directory.aliases,
+    directory: proof_only(@directory),
+  }
 }
 
 // Puts ids in place of a skeleton's nodes, and gives each edge the summary for its two nodes.
-fn with_ids<Id: Key + Ordered + Copy + Owned, Summary: Owned, E>(
-  take numbered: Skeleton<()>,
-  take directory: Frozen<Directory<Id>>,
+fn with_ids<Id: Key + Copy + Owned, Summary: Owned, E>(
+  numbered: Skeleton<()>,
+  id_of: fn(Int) -> Id,
   summary_of: fn(Int, Int) -> Summary fails E,
-) -> TaxonomySkeleton<Id, Summary> fails E {
+) -> List<Member<Summary, Id>> fails E {
   var members = List<Member<Summary, Id>>()
   members.reserve_exact(numbered.members.size)
   for i, member in numbered.members {
     invariant members.size == i
-    invariant every j in 0..i {
-      is_named_member(directory.ids, numbered.members[j], members[j])
-    }
 
     proof edge_is_a_stretch(numbered.original, numbered.members, i)
     edge = member.edge.map(up => {
       summary = summary_of(up.parent, member.node)
-      Edge { parent: directory.ids[up.parent], length: up.length, summary }
+      Edge { parent: id_of(up.parent), length: up.length, summary }
     })
 
-    node = directory.ids[member.node]
+    node = id_of(member.node)
     members.push(Member { node, is_chosen: member.is_chosen, level: member.level, edge })
   }
 
-  TaxonomySkeleton { members, numbered, directory }
+  members
+}
+
+fn indexes_of<Id: Key + Copy + Owned, Summary: Owned>(
+  members: [Member<Summary, Id>],
+) -> Map<Id, Int> {
+  claim are_indexes(result, members)
+
+  var indexes = Map<Id, Int>()
+  indexes.reserve(members.size)
+  for i, member in members {
+    invariant are_indexes(indexes, members[..i])
+
+    indexes[member.node] = i
+  }
+
+  indexes
 }
 
 // The members' ids, in the same order.
@@ -122,7 +146,7 @@ pub fn TaxonomySkeleton.index_of(self, id: Id) -> Int? {
   claim (result is not none) == @has(id)
   claim if result is some(index) { @members.get(index)?.node == @directory.current(id) }
 
-  @numbered.index_of(try @directory.find(id))
+  try @indexes.get(@current(id))
 }
 
 // This and the questions below fail for an id whose entry isn't a member.
@@ -149,7 +173,7 @@ pub fn TaxonomySkeleton.common_ancestor(self, a: Id, b: Id) -> Id? fails NotInSk
     result == @named(@numbered.original.fork_of(@node(a), @node(b)))
   }
 
-  @directory.ids[try @ask(a, b, (x, y) => @numbered.common_ancestor(x, y))]
+  @id_of(try @ask(a, b, (x, y) => @numbered.common_ancestor(x, y)))
 }
 
 // Whether `ancestor` is at or above `id`, as it is in the taxonomy.
@@ -183,13 +207,34 @@ fn TaxonomySkeleton.ask<Id, Summary, Answer: Owned>(
   b: Id,
   question: fn(Int, Int) -> Answer fails UnknownNode,
 ) -> Answer fails NotInSkeleton<Id> {
-  (some(x), some(y)) = (@directory.find(a), @directory.find(b)) else fail @refusal([a, b])
+  (some(x), some(y)) = (@node_of(a), @node_of(b)) else fail @refusal([a, b])
   question(x, y) catch _ { fail @refusal([a, b]) }
 }
 
 fn TaxonomySkeleton.refusal(self, ids: [Id]) -> NotInSkeleton<Id> {
   claim @is_refusal_of(result, ids)
 
-  missing = ids.filter(id => @index_of(id) is none).map(id => @directory.current(id) else id)
+  missing = ids.filter(id => @index_of(id) is none).map(id => @current(id))
   NotInSkeleton { ids: Set.of(missing).keys() }
+}
+
+// The current id for an alias. Any other id stands for itself.
+fn TaxonomySkeleton.current(self, id: Id) -> Id {
+  claim result == (@directory.current(id) else id)
+
+  @aliases.get(id) else id
+}
+
+// These two only know the members.
+fn TaxonomySkeleton.node_of(self, id: Id) -> Int? {
+  claim result == if @has(id) { @node(id) } else { none }
+  claim @has(id) == @numbered.has(@node(id))
+
+  @numbered.members[try @index_of(id)].node
+}
+
+fn TaxonomySkeleton.id_of(self, node: Int) -> Id {
+  claim result == @named(node)
+
+  @members[@numbered.indexes[node]].node
 }
