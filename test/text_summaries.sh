@@ -1,6 +1,12 @@
-// Joins the nodes' numbers as text, for a million nodes, and checks the memory that it takes.
-import ancestors { Forest }
-import ./support/memory
+#!/bin/sh
+# Joins the nodes' numbers as text, for a million nodes, and checks the memory that it takes. It's a
+# user's project, since a program in this one would need `summarize` proved for Text too.
+. test/support/user.sh
+
+cp "$package/test/support/memory.stet" src/
+release_prints '' <<'END'
+import local/ancestors { Forest }
+import ./memory
 
 const megabyte_limit = 400
 
@@ -24,7 +30,6 @@ fn check(what: Str, parents: [Int?], bottom: Size, text_size: Size) {
   }
 
   peak = memory.peak()
-  Console.print("{what}: {peak} MB at most")
   if peak >= megabyte_limit { fail Mismatch { what: "{peak} MB for {what}" } }
 }
 
@@ -34,3 +39,4 @@ fn main() {
   check("twigs under 1,022 nodes", broom(1022, 500_000, 2), 1023, 2985)
   check("a single line", broom(1_000_000, 0, 1), 1023, 2985)
 }
+END
