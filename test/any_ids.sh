@@ -3,8 +3,8 @@
 # A proof might not be found for the program's own types, and its user couldn't mend that.
 . test/support/user.sh
 
-release_prints '17 17 17 17 17 17 17 17 17' <<'END'
-import local/ancestors { Taxonomy }
+release_prints '18 18 18 18 18 18 18 18 18 18' <<'END'
+import local/ancestors { Overlap, Taxonomy, UnknownIds }
 
 type Name = Text where 1 <= it.size <= 320
 type Ascii = Text where it.is_ascii()
@@ -15,8 +15,14 @@ type Even = Int where it % 2 == 0
 
 fn add(upper: Int, lower: Int) -> Int { upper + lower }
 
+fn prints_like_a_refusal<Id: Copy + Owned + Shown>(from: Id, to: Id) -> Bool {
+  overlap: Overlap<Id> = :along(from, to)
+  ids = "{UnknownIds<Id> { ids: [from, to] }}".trim_prefix("the taxonomy doesn't have ")
+  "{overlap}" == "along({ids})"
+}
+
 // Makes every call, and counts the answers that are right.
-fn use_all<Id: Key + Ordered + Copy + Owned>(top: Id, a: Id, b: Id, alias: Id) -> Int {
+fn use_all<Id: Key + Ordered + Copy + Owned + Shown>(top: Id, a: Id, b: Id, alias: Id) -> Int {
   {
     taxonomy = Taxonomy<Id>([(top, none), (a, alias), (b, top)], [(alias, top)])
     summarized = taxonomy.summarize(_ => 10, add)
@@ -31,6 +37,7 @@ fn use_all<Id: Key + Ordered + Copy + Owned>(top: Id, a: Id, b: Id, alias: Id) -
       taxonomy.node_on_path(a, b, 1) == top and taxonomy.path_has(a, b, top),
       taxonomy.meeting_point(a, b, top) == top,
       taxonomy.overlap((a, b), (top, b)) == :along(top, b),
+      prints_like_a_refusal(top, b),
       taxonomy.skeleton([a, b]).nodes() == skeleton.nodes(),
       taxonomy.skeleton_with([a, b], (_, _) => 10).members == skeleton.members,
       summarized.stretch(top, a) == 10,
@@ -47,13 +54,14 @@ fn use_all<Id: Key + Ordered + Copy + Owned>(top: Id, a: Id, b: Id, alias: Id) -
 
 fn main() {
   counts = [
-    use_all<Text>("t", "a", "b", "old"),
+    use_all<Text>("", "a", "[\"b\"]\n", "old"),
     use_all<Name>("t", "a", "b", "old"),
     use_all<Ascii>("t", "a", "b", "old"),
     use_all<Filled>("t", "a", "b", "old"),
     use_all<Lower>("t", "a", "b", "old"),
     use_all<Code>("t", "a", "b", "old"),
     use_all<Int>(2, 4, 6, 8),
+    use_all<u8>(2, 4, 6, 8),
     use_all<u32>(2, 4, 6, 8),
     use_all<Even>(2, 4, 6, 8),
   ]
