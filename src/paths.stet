@@ -12,6 +12,17 @@ pub type Overlap<Node: Owned = Int> =
   // Their four ends aren't all in the same tree.
   | unrelated
 
+// Without this, other packages couldn't print one that holds text.
+Overlap<Node: Owned + Copy + Shown> is Shown {
+  fn text(self) -> Text {
+    match self {
+      :along(from, to) => "along({label(from)}, {label(to)})"
+      :apart => "apart"
+      :unrelated => "unrelated"
+    }
+  }
+}
+
 // The nodes on the way from one node to another, or none if the two are unrelated.
 pub fn Forest.path(self, from: Int, to: Int) -> List<Int>? fails UnknownNode {
   claim never panics
