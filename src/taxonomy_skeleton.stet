@@ -145,6 +145,7 @@ pub fn TaxonomySkeleton.index_of(self, id: Id) -> Int? {
   claim terminates
   claim (result is not none) == @has(id)
   claim if result is some(index) { @members.get(index)?.node == @directory.current(id) }
+  claim result == @numbered.index_of(@node(id))
 
   try @indexes.get(@current(id))
 }
@@ -228,7 +229,6 @@ fn TaxonomySkeleton.current(self, id: Id) -> Id {
 // These two only know the members.
 fn TaxonomySkeleton.node_of(self, id: Id) -> Int? {
   claim result == if @has(id) { @node(id) } else { none }
-  claim @has(id) == @numbered.has(@node(id))
 
   @numbered.members[try @index_of(id)].node
 }
