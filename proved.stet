@@ -129,6 +129,16 @@ pub fn taxonomy_keeps_its_lists(rows: [(Text, Text?)], aliases: [(Text, Text)]) 
     })
 }
 
+pub type Name = Text where 1 <= it.size <= 320
+
+// A program that says `must not panic` has to prove this for its own ids, which may have a check.
+pub fn checked_taxonomy_returns(rows: [(Name, Name?)], aliases: [(Name, Name)]) -> Taxonomy<Name> {
+  claim never panics
+  claim terminates
+
+  Taxonomy(rows, aliases)
+}
+
 // Ancestry and distances in a taxonomy's skeleton match the taxonomy.
 pub fn skeleton_agrees_with_taxonomy(
   taxonomy: Taxonomy<Text>,
