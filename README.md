@@ -164,6 +164,56 @@ test "a skeleton, with a total on each edge" {
 
 **Dropping** needs only the skeleton, and leaves it unchanged. You get the skeleton of the nodes that are still chosen, with its members in the same order, and can drop from that in turn. So **a dropped node stays, no longer chosen, if it's a fork between those that remain,** and a fork that's no longer needed leaves. The list may be empty, repeat and be in any order, and a member that wasn't chosen changes nothing. `combine(upper, lower)` is a named, associative function, as for `summarize`. It's only called for edges of the new skeleton.
 
+## Releasing your program
+A program with no claims or `must` lines is released without proving any of the package's claims, so it makes no difference which check its ids have.
+
+**If your program says `must not panic`,** it can build a forest or a taxonomy, ask about ancestors and paths, make a plain skeleton, ask that questions and drop from it. Its first release takes a few minutes, since it proves those calls again for your ids. That's been tried with plain, distinct and checked text, and with plain and checked numbers.
+
+Summaries run your own `combine`, so the prover has to be asked to check each call with it. Put `summarize`, a summarized `skeleton` or `stretch`, and `dropping_with` **each in a small function of its own** that says `claim never panics`, and build the index outside them. One function that does it all is too much to prove. The same goes for a `Forest`.
+
+```stet
+must not panic
+
+import local/ancestors { SummarizedTaxonomy, Taxonomy, TaxonomySkeleton }
+
+type Name = Text
+type Measured = SummarizedTaxonomy<Name, Int>
+type Outline = TaxonomySkeleton<Name, Int>
+
+fn least(upper: Int, lower: Int) -> Int { min(upper, lower) }
+
+fn measure(taxonomy: Taxonomy<Name>) -> Measured {
+  claim never panics
+  claim result.is_valid()
+
+  taxonomy.summarize(id => id.size, least)
+}
+
+fn outline(measured: Measured, chosen: [Name]) -> Outline {
+  proved require measured.is_valid()
+
+  claim never panics
+
+  measured.skeleton(chosen)
+}
+
+fn without(skeleton: Outline, dropped: [Name]) -> Outline {
+  claim never panics
+
+  skeleton.dropping_with(dropped, least)
+}
+
+fn main() {
+  taxonomy = Taxonomy<Name>(
+    [("cats", none), ("lion", "Felidae"), ("lynx", "cats"), ("puma", "cats"), ("oak", none)],
+    [("Felidae", "cats")],
+  )
+
+  smaller = without(outline(measure(taxonomy), ["lion", "lynx", "puma"]), ["puma"])
+  if smaller.member("lion").edge is some(edge) { Console.print("{edge.summary}") }  // Prints 4.
+}
+```
+
 ## Speed
 Indexing and summarizing take linear time, and the index keeps 20 bytes a node. A question to the forest about a few nodes takes O(log n) time, apart from listing a path, and a skeleton of k nodes takes O(k log n). A skeleton's own `common_ancestor`, `is_ancestor` and `distance` walk its edges, which takes up to O(k), so if it's thousands of levels deep, ask the forest. Nothing recurses, so a tree can have any depth. Node numbers are stored in 32 bits, so more than 4,294,967,295 nodes are refused.
 
@@ -228,11 +278,6 @@ Taxonomies, in the terms of [src/source_meaning.stet](src/source_meaning.stet):
 Panics:
 - Building a forest or a taxonomy, asking about its ancestors and paths, and its plain `skeleton` always finish, and never panic unless memory runs out. The same goes for a skeleton's own methods, apart from `dropping_with`.
 - The other calls run your functions, which may panic, as a sum does if it overflows. They're `summarize`, a summarized forest's or taxonomy's `stretch` and `skeleton`, `skeleton_with` and `dropping_with`. Each is [proved](proved.stet) to finish without a panic for one function that can't panic, a minimum. With that function, `skeleton_with` only refuses a node or an id that doesn't exist.
-
-**If your program says `must not panic`:**
-- It can use a `Forest`, but **`stet release` refuses it if it builds a `Taxonomy`.** Say `must only panic explicitly` there instead.
-- Call `summarize`, a `SummarizedForest`'s methods and `dropping_with` from a function that says `claim never panics`, as [proved.stet](proved.stet) does. The prover then checks them with your own `combine`.
-- If that function is given its `SummarizedForest`, it also needs `proved require summarized.is_valid()`. The function that makes one can say `claim result.is_valid()`.
 
 **Checked each time an index is built,** as well as proved: that the order it chose for the nodes is depth first, and has each node once. A taxonomy also checks that each of its ids leads back to its own node, and its skeletons that each member has the right id.
 
