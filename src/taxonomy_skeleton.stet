@@ -122,6 +122,7 @@ fn indexes_of<Id: Key + Copy + Owned, Summary: Owned>(
   var indexes = Map<Id, Int>()
   indexes.reserve(members.size)
   for i, member in members {
+    // This saves each user's release from having to find it for their own ids.
     invariant are_indexes(indexes, members[..i])
 
     indexes[member.node] = i
