@@ -1,6 +1,6 @@
 # Notes
 ## Open questions about the spec
-- **Should a dropped node leave even if it's still the fork between chosen nodes that remain?** The ticket says that a dropped node leaves, but rules 4 and 5 need that fork, and they outrank it. So it stays, and is no longer chosen. Dropping 500 from the skeleton of 500, 9598 and 9606 leaves 500 as their fork, since without it the two would be called unrelated. For the same rule 4, a fork that's no longer between chosen nodes leaves, though it wasn't listed.
+None.
 
 ## Rules that must always hold
 1. The common ancestor that I'm given is above both of my nodes, and no deeper node is.
@@ -15,8 +15,10 @@
 10. The order of my rows and aliases changes no answer, no skeleton and no refusal.
 11. Sound rows and aliases are always accepted, and a refusal names a real fault, in my own ids.
 12. After I drop nodes from a skeleton, rules 4 to 6 hold for the chosen nodes that remain. So a joined edge's length and summary cover its whole stretch: each edge once, in order.
-13. Dropping several different chosen nodes at once gives the same as dropping them one at a time, in any order.
+13. Dropping several different chosen nodes at once gives the same as dropping them one at a time, in any order. The summaries need only be the same if my join is exactly associative.
 14. Dropping leaves the skeleton that I started from unchanged.
+15. My summaries' memory never jumps many times over because my tree is a level deeper. Whatever its shape, the summaries that are kept stand for O(n log n) edges in all.
+16. The memory that a skeleton keeps depends only on its members and the aliases.
 
 ## Other rules
 - If a list of parents has several faults, an unknown parent is reported before a cycle, and the lowest-numbered node with that fault is named.
@@ -25,3 +27,4 @@
 - An empty choice gives an empty skeleton, and isn't refused.
 - A million rows and 100,000 aliases are indexed or refused in a few seconds. Afterwards, no question or skeleton scans or copies the whole taxonomy.
 - Dropping from a skeleton of a million members takes a few seconds at most, and its time never depends on the size of the forest or the taxonomy.
+- Making a skeleton, or dropping from one, never scans or copies the aliases.

@@ -84,7 +84,9 @@ There's also `:too_many_ids`, for more entries or aliases than a forest can have
 - `summarize` returns a `SummarizedTaxonomy`, whose `taxonomy` answers all other questions. Its `NotAnAncestor` has current ids.
 - A skeleton is a `TaxonomySkeleton`. For ids that it doesn't hold, whether or not the taxonomy does, it fails with `NotInSkeleton { ids }`, which lists them in the same way, with an alias under its current id. `index_of` gives none for them.
 
-Failures carry the type of the ids. So a function that uses two types of id has to catch the failures of one of them.
+Failures carry the type of the ids. So a function that uses two types of id has to catch the failures of one of them. A `Taxonomy` can't be a `const`, though its rows and aliases can, and so can a `Forest`.
+
+Failures and overlaps can be put in a string, with text ids in quotes, as in `along("cats", "lynx")`. A log line quotes the whole of it. A `Member` or an `Edge` that holds text can't be put in a string, so print its fields.
 
 ## Numbered forests
 If your nodes are already numbered from 0, a `Forest` is smaller and faster. You give each node's parent.
@@ -141,7 +143,7 @@ test "a skeleton, with a total on each edge" {
 | `skeleton_with(chosen, (top, bottom) => …)` | The same, with a summary that you make from each edge's two ends. |
 | `summarize(value_of, combine)` | A `SummarizedForest`. |
 
-**Summaries.** `value_of(node)` gives the value of the edge above a node. `combine(upper, lower)` is a named function that joins the summaries of two adjoining stretches. It has to be associative, but needn't be commutative. Two summaries are kept for each node, so use something that stays small, such as a sum, a minimum or a record of several. Summarize once, and then make as many skeletons as you like.
+**Summaries.** `value_of(node)` gives the value of the edge above a node. `combine(upper, lower)` is a named function that joins the summaries of two adjoining stretches. It has to be associative, but needn't be commutative. Two summaries are kept for each node, and whatever the tree's shape, each edge is in only O(log n) of them. So a summary may grow with its stretch, as text does if you join the edges' names. Summarize once, and then make as many skeletons as you like.
 
 `summarize` combines long stretches in advance, so a sum's type has to hold the total of any stretch, even one that you never ask for. A sum of floats is only nearly associative, so it may round differently from adding the edges one at a time.
 
@@ -162,7 +164,7 @@ test "a skeleton, with a total on each edge" {
 | `dropping(nodes)` | A new skeleton without those chosen nodes, whose edges have just a length. |
 | `dropping_with(nodes, combine)` | The same, but it keeps the summaries, and joins those of edges that become one. |
 
-**Dropping** needs only the skeleton, and leaves it unchanged. You get the skeleton of the nodes that are still chosen, with its members in the same order, and can drop from that in turn. So **a dropped node stays, no longer chosen, if it's a fork between those that remain,** and a fork that's no longer needed leaves. The list may be empty, repeat and be in any order, and a member that wasn't chosen changes nothing. `combine(upper, lower)` is a named, associative function, as for `summarize`. It's only called for edges of the new skeleton.
+**Dropping** needs only the skeleton, and leaves it unchanged. You get the skeleton of the nodes that are still chosen, with its members in the same order, and can drop from that in turn. So **a dropped node stays, no longer chosen, if it's a fork between those that remain,** and a fork that's no longer needed leaves. The list may be empty, repeat and be in any order, and a member that wasn't chosen changes nothing. `combine(upper, lower)` is a named, associative function, as for `summarize`, and it's up to you to give the one that made the summaries. It's only called for edges of the new skeleton.
 
 ## Releasing your program
 A program with no claims or `must` lines is released without proving any of the package's claims, so it makes no difference which check its ids have.
@@ -222,12 +224,14 @@ These times are from [bench/main.stet](bench/main.stet), for a million nodes in 
 | Job | Time |
 |-|-|
 | Building the index | 20 to 100 ms |
-| Summarizing with a sum | 10 to 20 ms |
+| Summarizing with a sum | 10 to 40 ms |
 | A common ancestor | 15 to 120 ns |
 | An ancestor at a height | 10 to 70 ns |
-| A skeleton of 50 nodes, with summaries | 10 to 40 µs |
+| A skeleton of 50 nodes, with summaries | 10 to 50 µs |
 
-A taxonomy sorts its ids, so indexing takes O(n log n) time. In [test/million_rows.stet](test/million_rows.stet), a million shuffled rows and a chain of 100,000 aliases took about 0.5 s as numbers, and 1.3 s as text. A question then adds a hash lookup for each id. A taxonomy's skeleton shares the table of ids, without copying it, and keeps it in memory for as long as the skeleton lasts.
+`summarize` calls `combine` at most twice for each node, and a stretch takes O(log n) calls. With the nodes' numbers joined as text, [a million nodes](test/text_summaries.sh) peaked at 145 MB as twigs under a long trunk, and 264 MB as a single line.
+
+A taxonomy sorts its ids, so indexing takes O(n log n) time. In [test/million_rows.stet](test/million_rows.stet), a million shuffled rows and a chain of 100,000 aliases took about 0.5 s as numbers, and 1.3 s as text. A question then adds a hash lookup for each id. A taxonomy's skeleton has its own members' ids, and shares the table of aliases without copying it. So once the taxonomy has gone, it keeps just its members, the aliases and the ids that they stand for, and so does the result of a drop.
 
 Dropping takes time that's linear in the skeleton and the list, whatever the size of the forest or the taxonomy. In [test/million_drops.stet](test/million_drops.stet), dropping from a million members took 0.1 to 1.2 s. Summaries are joined in pairs, so even text that grows with each edge takes only O(k log k) copying.
 
@@ -235,7 +239,7 @@ Dropping takes time that's linear in the skeleton and the list, whatever the siz
 **Proved** for every forest, in terms of following the given parent links one at a time. [src/meaning.stet](src/meaning.stet) defines those terms, and [src/order.stet](src/order.stet) says what a valid forest is.
 
 Two limits apply throughout:
-- **Types.** Skeletons, summaries and taxonomies are generic, and are proved only for the types and functions that this repository gives them. Building a taxonomy is proved for both Int and Text ids, and each other rule about it for at least one of the two. Each rule about summaries is proved for Ints or u32s, and a numbered skeleton's `dropping_with` for Text too. A skeleton's other methods don't read its summaries, and may be proved for just one type of them. To prove a rule for your own types, state that rule as a claim on a function of yours that calls the package.
+- **Types.** Skeletons, summaries and taxonomies are generic, and are proved only for the types and functions that this repository gives them. Building a taxonomy is proved for Int, Text and one checked type of Text as ids, and each other rule about it for at least one of the first two. Each rule about summaries is proved for Ints or u32s, and a numbered skeleton's `dropping_with` for Text too. A skeleton's other methods don't read its summaries, and may be proved for just one type of them. To prove a rule for your own types, state that rule as a claim on a function of yours that calls the package.
 - **Your functions.** The proofs cover those that have no side effects. They allow `combine` to group a stretch's edges in any way, and nothing checks that it's associative.
 
 Building the index:
@@ -279,7 +283,7 @@ Panics:
 - Building a forest or a taxonomy, asking about its ancestors and paths, and its plain `skeleton` always finish, and never panic unless memory runs out. The same goes for a skeleton's own methods, apart from `dropping_with`.
 - The other calls run your functions, which may panic, as a sum does if it overflows. They're `summarize`, a summarized forest's or taxonomy's `stretch` and `skeleton`, `skeleton_with` and `dropping_with`. Each is [proved](proved.stet) to finish without a panic for one function that can't panic, a minimum. With that function, `skeleton_with` only refuses a node or an id that doesn't exist.
 
-**Checked each time an index is built,** as well as proved: that the order it chose for the nodes is depth first, and has each node once. A taxonomy also checks that each of its ids leads back to its own node, and its skeletons that each member has the right id.
+**Checked each time an index is built,** as well as proved: that the order it chose for the nodes is depth first, and has each node once. A taxonomy also checks that each of its ids leads back to its own node.
 
 **Only tested:**
 - The order of a skeleton's trees, and of the branches under a node. For a taxonomy, also that reordering the rows and aliases doesn't change it, or any summary.
@@ -289,6 +293,8 @@ Panics:
 - For a taxonomy, that dropping at once or in turn gives the same members, and that a drop gives the same summaries as building the smaller skeleton afresh.
 - That a drop doesn't call `combine` for edges that leave, and doesn't change the skeleton that you started from. The language also ensures the second.
 - That `value_of` and `skeleton_with`'s closure are called once for each edge, and that their failures are passed on.
+- That each edge is in O(log n) of the kept summaries, and that a skeleton's memory depends only on its members and the aliases.
+- That a user's program is released, with the ids and `must` lines described above, and how an overlap prints.
 - That a climb through the index takes O(log n) steps, and that a long stretch takes few calls of `combine`. The other times under Speed are only measured, as is that a taxonomy's questions and skeletons don't scan or copy it.
 
 The tests also compare the package with a [plain model](tests/model.stet), on random forests of each shape, with lists of dozens of nodes. All but summaries and `common_ancestor_of_all` are also compared on every forest of up to four nodes. [A script](test/million_nodes.stet) checks common ancestors, paths, skeletons and summaries on a million nodes. Taxonomies are compared with the same model, with both kinds of id, and their refusals with [a second one](tests/taxonomy_model.stet). [Another script](test/million_rows.stet) indexes and refuses a million rows. Drops are compared with the model and with skeletons built afresh, for every drop from every forest of up to four nodes, on random forests and taxonomies, and on [a million members](test/million_drops.stet).
