@@ -14,7 +14,7 @@ test "an unknown parent is reported before a cycle" {
   expect Forest([1, 0, 3]) fails :unknown_parent(2, 3)
 }
 
-// The fault that NOTES.md says is reported.
+// The fault that README.md says is reported.
 fn first_fault(parents: [Int?]) -> InvalidForest? {
   for node, link in parents {
     if link is some(parent) and parents.get(parent) is none { return :unknown_parent(node, parent) }
