@@ -46,6 +46,14 @@ test "a dropped node stays as a fork if those that remain need it" {
   expect smaller.dropping([7]).nodes() == [8]
 }
 
+test "a fork that wasn't chosen can be listed only while it's a member" {
+  skeleton = Forest(two_trees).skeleton([6, 4, 8])
+  expect not skeleton.member(1).is_chosen
+  expect skeleton.dropping([1, 4]).nodes() == [0, 6, 8]
+  expect skeleton.dropping([1]).dropping([4]).nodes() == [0, 6, 8]
+  expect skeleton.dropping([4]).dropping([1]) fails UnknownNode { node: 1 }
+}
+
 fn check_drop(parents: [Int?], chosen: [Int], dropped: [Int]) {
   forest = Forest(parents)
   remaining = chosen.filter(node => not dropped.has(node))
@@ -104,6 +112,20 @@ test "summaries are joined, upper first" {
   expect skeleton.dropping_with([0, 2, 3, 5], end_to_end).members.is_empty()
   expect skeleton.dropping_with([2, 4, 1], end_to_end) fails UnknownNode { node: 4 }
   expect skeleton.member(5).edge?.summary == "45"
+}
+
+test "one drop can remove a tree, keep a fork and join edges" {
+  summarized = Forest(two_trees).summarize(node => "{node}", end_to_end)
+  smaller = summarized.skeleton([0, 2, 5, 7, 8, 9, 10]).dropping_with([10, 5, 9, 2], end_to_end)
+  expect smaller.nodes() == [0, 5, 7, 8]
+  expect not smaller.member(5).is_chosen and smaller.member(5).level == 1
+  expect smaller.member(5).edge is some(edge)
+    and edge.parent == 0
+    and edge.length == 2
+    and edge.summary == "25"
+
+  smallest = smaller.dropping_with([7], end_to_end)
+  expect smallest.nodes() == [0, 8] and smallest.member(8).edge?.summary == "258"
 }
 
 test "a joined edge has each of its edges once, in order, however many there are" {

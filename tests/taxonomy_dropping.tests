@@ -71,6 +71,22 @@ test "the forks are those of the entries that are still chosen" {
 // With this, a summary lists its edges by their lower ends.
 fn joined(upper: Text, lower: Text) -> Text { "{upper}/{lower}" }
 
+test "text ids and their aliases can be dropped, until they're refused" {
+  taxonomy = Taxonomy<Text>(
+    [("cats", none), ("lion", "Felidae"), ("lynx", "cats"), ("puma", "cats"), ("oak", none)],
+    [("Felidae", "cats")],
+  )
+
+  skeleton = taxonomy.skeleton_with(["Felidae", "lion", "oak"], (top, bottom) => "{top}>{bottom}")
+  cats = skeleton.dropping_with(["oak"], joined)
+  expect cats.nodes() == ["cats", "lion"] and cats.member("lion").edge?.summary == "cats>lion"
+
+  lion = cats.dropping_with(["Felidae"], joined)
+  expect lion.nodes() == ["lion"] and lion.member("lion").edge is none
+  expect lion.dropping(["Felidae", "", "cats", "oak"]) fails NotInSkeleton(refusal)
+    and "{refusal}" == `"cats", "", "oak" aren't in this skeleton`
+}
+
 fn check_drop<Id: Key + Ordered + Copy + Owned + Shown>(sample: Sample<Id>, seed: Int) {
   var rng = random.new(seed)
   chosen = Set.of(samples.pick(edit rng, sample.parents, 24)).keys()

@@ -58,6 +58,7 @@ test "a refusal is worded in the caller's ids" {
     :unknown_parent("a", ""),
     :rows_disagree("a"),
     :cycle("a"),
+    :too_many_ids,
   ]
 
   expect faults.map(fault => "{fault}") == [
@@ -68,6 +69,7 @@ test "a refusal is worded in the caller's ids" {
     `"a" has the unknown parent ""`,
     `the rows of "a" disagree about its parent`,
     `the parent links from "a" lead back to it`,
+    "there are more than 4,294,967,295 entries or aliases",
   ]
 }
 

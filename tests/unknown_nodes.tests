@@ -69,3 +69,10 @@ test "a skeleton names the node that it didn't keep" (kept: Node, other: Node) {
     }
   }
 }
+
+test "a skeleton that holds neither node names the first" {
+  skeleton = Forest(two_trees).skeleton([6, 4])
+  expect skeleton.distance(3, 0) fails UnknownNode { node: 3 }
+  expect skeleton.common_ancestor(0, 3) fails UnknownNode { node: 0 }
+  expect skeleton.is_ancestor(11, 3) fails UnknownNode { node: 11 }
+}
