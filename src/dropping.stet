@@ -24,30 +24,26 @@ pub fn Skeleton.dropping(self, dropped: [Int]) -> Skeleton<()> fails UnknownNode
   spec positions = forest.ranks(kept)
   proof neighbors_give_all_forks(forest, chosen, kept)
 
-  var members = List<Member<()>>(), indexes = Map<Int, Int>()
-  members.reserve_exact(kept.size)
+  var draft = Draft(kept.size)
   is_chosen = Set.of(chosen)
   for i, node in kept {
-    invariant members.size == i and is_index_of(indexes, members)
-    invariant every j in 0..i { members[j].node == kept[j] }
-    invariant every j in 0..i { forest.is_member_for(members[j], picked, positions, j) }
-    invariant every member in members { is_one_level_down(member, members) }
-    invariant every member in members { member.level < i }
+    invariant draft.members.size == i and every j in 0..i { draft.members[j].node == kept[j] }
+    invariant every j in 0..i { forest.is_member_for(draft.members[j], picked, positions, j) }
 
-    // Where a member forks from the one before it is the nearest member above it.
     above = if i == 0 { none } else { @common_ancestor(kept[i - 1], node) }
     proof fork_is_earlier(forest, kept, i)
-    edge = above.map(parent => {
+    prove if above is some(parent) { draft.indexes.has(parent) }
+    hook = above.map(parent => {
       length = @distance(parent, node) else panic("a node is related to its ancestor")
-      Edge { parent, length, summary: () }
+      Hook { parent_index: draft.indexes[parent], length }
     })
 
-    level = if above is some(parent) { members[indexes[parent]].level + 1 } else { 0 }
-    indexes[node] = i
-    members.push(Member { node, is_chosen: is_chosen.has(node), level, edge })
+    draft.add(node, is_chosen.has(node), hook)
+    proof member_in_positions(forest, draft.members[i], chosen, kept, i)
   }
 
-  proof members_form_skeleton(forest, members, chosen, picked, positions)
+  proof members_form_skeleton(forest, draft.members, chosen, picked, positions)
+  Draft { members, indexes } = take draft
   Skeleton { members, indexes, original: @original }
 }
 
@@ -99,8 +95,10 @@ fn Skeleton.still_chosen(self, dropped: [Int]) -> List<Int> fails UnknownNode {
   })
 }
 
-// Given some members in order, returns them and their forks, as `Chains.with_forks` does. The order
-// is depth first, so the walks between neighbors cross each edge at most twice in all.
+// Given some members in order, returns them and their forks. `Chains.with_forks` does the same job,
+// but needs the index, and sorts its answer. A drop has to take linear time, so this picks its
+// answer out of the members. They're depth first, so the walks between neighbors cross each edge at
+// most twice in all.
 fn Skeleton.with_forks(self, chosen: [Int]) -> List<Int> fails UnknownNode {
   spec forest = @original
   spec are_members = every node in chosen { @has(node) }

@@ -68,6 +68,24 @@ proof fn neighbors_give_all_forks(forest: Forest, chosen: [Int], kept: [Int]) {
   }
 }
 
+// Restates what a drop knows of a member, which is in nodes, for positions.
+proof fn member_in_positions(
+  forest: Forest,
+  member: Member<()>,
+  chosen: [Int],
+  kept: [Int],
+  i: Int,
+) {
+  require forest.is_in_order(chosen), forest.is_in_order(kept), 0 <= i < kept.size
+  require member.node == kept[i], member.is_chosen == chosen.has(kept[i])
+  require member.edge?.parent == if i == 0 { none } else { forest.fork_of(kept[i - 1], kept[i]) }
+  require if member.edge is some(edge) {
+    edge.length == forest.depth_of(kept[i]) - forest.depth_of(edge.parent)
+  }
+
+  claim forest.is_member_for(member, forest.ranks(chosen), forest.ranks(kept), i)
+}
+
 proof fn fork_is_earlier(forest: Forest, kept: [Int], i: Int) {
   spec positions = forest.ranks(kept)
 

@@ -42,30 +42,25 @@ pub fn Forest.skeleton(self, chosen: [Int]) -> Skeleton<()> fails UnknownNode {
 
   picked = @positions_of(chosen)
   kept = @chains.with_forks(picked)
-
-  var members = List<Member<()>>(), indexes = Map<Int, Int>()
-  members.reserve_exact(kept.size)
+  var draft = Draft(kept.size)
   for i, at in kept {
-    invariant members.size == i and is_index_of(indexes, members)
-    invariant every j in 0..i { @is_member_for(members[j], picked, kept, j) }
-    invariant every member in members { is_one_level_down(member, members) }
-    invariant every member in members { member.level < i }
+    invariant draft.members.size == i
+    invariant every j in 0..i { @is_member_for(draft.members[j], picked, kept, j) }
 
-    // Where a member forks from the one before it is the nearest member above it.
     above = if i == 0 { none } else { @chains.common_ancestor(kept[i - 1], at) }
-    edge = above.map(top => {
-      Edge { parent: @node_at(top), length: @chains.depth(at) - @chains.depth(top), summary: () }
+    prove if above is some(top) { kept[..i].has(top) and kept[..i].is_sorted() }
+    hook = above.map(top => {
+      length = @chains.depth(at) - @chains.depth(top)
+      Hook { parent_index: count_below(top, kept[..i]), length }
     })
 
-    prove if above is some(top) { kept[..i].has(top) and kept[..i].is_sorted() }
-    level = if above is some(top) { members[count_below(top, kept[..i])].level + 1 } else { 0 }
     is_chosen = picked.get(count_below(at, picked)) == at
-    node = @node_at(at)
-    indexes[node] = i
-    members.push(Member { node, is_chosen, level, edge })
+    draft.add(@node_at(at), is_chosen, hook)
+    prove @is_member_for(draft.members[i], picked, kept, i)
   }
 
-  proof members_form_skeleton(self, members, chosen, picked, kept)
+  proof members_form_skeleton(self, draft.members, chosen, picked, kept)
+  Draft { members, indexes } = take draft
   Skeleton { members, indexes, original: proof_only(self) }
 }
 

@@ -20,7 +20,7 @@ spec fn is_one_level_down(member: Member<()>, members: [Member<()>]) -> Bool {
   }
 }
 
-// What `Forest.skeleton` makes of the position `kept[i]`.
+// What a skeleton's member for the position `kept[i]` has to be, apart from its level.
 spec fn Forest.is_member_for(self, member: Member<()>, picked: [Int], kept: [Int], i: Int) -> Bool {
   at = kept.get(i) else return false
   above = if i == 0 { none } else { @chains.fork_of(kept[i - 1], at) }

@@ -1,0 +1,35 @@
+// How a skeleton's members are made, whether from a forest or from a larger skeleton.
+
+part of ancestors
+
+// A plain skeleton's members so far, and where each node is among them. They're added depth first,
+// so the nearest member above a new one is where it forks from the one before.
+//
+// Each caller has a loop of its own to find that fork. `Forest.skeleton` asks the index, and stays
+// in positions, which is faster. `Skeleton.dropping` has no index, and walks its own edges. With
+// one loop, and closures for the difference, `Forest.skeleton` wasn't proved never to panic.
+type Draft { members: List<Member<()>>, indexes: Map<Int, Int> }
+  claim is_index_of(@indexes, @members)
+  claim every member in @members {
+    is_one_level_down(member, @members) and member.level < @members.size
+  }
+
+// Which of a draft's members a new one hangs from, and by how many of the forest's edges.
+type Hook { parent_index: Int, length: Int }
+
+fn Draft.new(capacity: Size) -> Draft {
+  var members = List<Member<()>>()
+  members.reserve_exact(capacity)
+  Draft { members, indexes: Map() }
+}
+
+// A member with no hook is at the top of a tree.
+fn Draft.add(edit self, node: Int, is_chosen: Bool, hook: Hook?) {
+  edge = hook.map(up => {
+    Edge { parent: @members[up.parent_index].node, length: up.length, summary: () }
+  })
+
+  level = if hook is some(up) { @members[up.parent_index].level + 1 } else { 0 }
+  @indexes[node] = @members.size
+  @members.push(Member { node, is_chosen, level, edge })
+}
