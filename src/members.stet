@@ -33,3 +33,39 @@ fn Draft.add(edit self, node: Int, is_chosen: Bool, hook: Hook?) {
   @indexes[node] = @members.size
   @members.push(Member { node, is_chosen, level, edge })
 }
+
+// A plain skeleton's members, with the summary for its two nodes on each edge. Each node is
+// replaced by `name_of(node)`, which for a taxonomy is its id.
+fn summarized_members<Node: Owned, Summary: Owned, E>(
+  plain: Skeleton<()>,
+  name_of: fn(Int) -> Node,
+  summary_of: fn(Int, Int) -> Summary fails E,
+) -> List<Member<Summary, Node>> fails E {
+  var members = List<Member<Summary, Node>>()
+  members.reserve_exact(plain.members.size)
+  for i, member in plain.members {
+    invariant members.size == i
+
+    proof edge_is_a_stretch(plain.original, plain.members, i)
+    edge = member.edge.map(up => {
+      summary = summary_of(up.parent, member.node)
+      Edge { parent: name_of(up.parent), length: up.length, summary }
+    })
+
+    node = name_of(member.node)
+    members.push(Member { node, is_chosen: member.is_chosen, level: member.level, edge })
+  }
+
+  members
+}
+
+// The same skeleton, with the summary for its two nodes on each edge.
+fn with_summaries<Summary: Owned, E>(
+  take plain: Skeleton<()>,
+  summary_of: fn(Int, Int) -> Summary fails E,
+) -> Skeleton<Summary> fails E {
+  members = summarized_members(plain, node => node, summary_of)
+  proof summaries_keep_shape(plain.original, members, plain.members)
+  Skeleton { indexes, original, .. } = take plain
+  Skeleton { members, indexes, original }
+}

@@ -91,37 +91,6 @@ pub fn Forest.skeleton_with<Summary: Owned, E>(
   skeleton
 }
 
-// Gives each edge of a skeleton the summary for its two ends.
-fn with_summaries<Summary: Owned, E>(
-  take skeleton: Skeleton<()>,
-  summary_of: fn(Int, Int) -> Summary fails E,
-) -> Skeleton<Summary> fails E {
-  Skeleton { members: plain, indexes, original } = take skeleton
-  var members = List<Member<Summary>>()
-  members.reserve_exact(plain.size)
-  for i, member in plain {
-    invariant members.size == i
-
-    // Only the summaries change.
-    invariant every j in 0..i { has_same_shape(members[j], plain[j]) }
-
-    proof edge_is_a_stretch(original, plain, i)
-    edge = member.edge.map(up => {
-      Edge { parent: up.parent, length: up.length, summary: summary_of(up.parent, member.node) }
-    })
-
-    members.push(Member {
-      node: member.node,
-      is_chosen: member.is_chosen,
-      level: member.level,
-      edge,
-    })
-  }
-
-  proof summaries_keep_shape(original, members, plain)
-  Skeleton { members, indexes, original }
-}
-
 // The positions of some nodes, in order and once each.
 fn Forest.positions_of(self, nodes: [Int]) -> List<Int> fails UnknownNode {
   claim succeeds == every node in nodes { @has(node) }

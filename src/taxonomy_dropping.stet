@@ -51,7 +51,7 @@ fn TaxonomySkeleton.without<Id, Summary, Other: Owned>(
   summary_of: fn(Int, Int) -> Other,
 ) -> TaxonomySkeleton<Id, Other> fails NotInSkeleton<Id> {
   numbered = @numbered_without(dropped)
-  members = with_ids(numbered, node => @id_of(node), summary_of)
+  members = summarized_members(numbered, node => @id_of(node), summary_of)
 
   // This makes the proof much quicker.
   prove every i, plain in numbered.members { is_named_member(@directory.ids, plain, members[i]) }

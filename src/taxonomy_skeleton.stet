@@ -80,7 +80,7 @@ fn Taxonomy.skeleton_by_nodes<Id, Summary: Owned, E>(
   }
 
   numbered = @ask(chosen, nodes => @forest.skeleton(nodes))
-  members = with_ids(numbered, node => @id_of(node), summary_of)
+  members = summarized_members(numbered, node => @id_of(node), summary_of)
   TaxonomySkeleton {
     indexes: indexes_of(members),
     members,
@@ -88,30 +88,6 @@ fn Taxonomy.skeleton_by_nodes<Id, Summary: Owned, E>(
     aliases: @directory.aliases,
     directory: proof_only(@directory),
   }
-}
-
-// Puts ids in place of a skeleton's nodes, and gives each edge the summary for its two nodes.
-fn with_ids<Id: Key + Copy + Owned, Summary: Owned, E>(
-  numbered: Skeleton<()>,
-  id_of: fn(Int) -> Id,
-  summary_of: fn(Int, Int) -> Summary fails E,
-) -> List<Member<Summary, Id>> fails E {
-  var members = List<Member<Summary, Id>>()
-  members.reserve_exact(numbered.members.size)
-  for i, member in numbered.members {
-    invariant members.size == i
-
-    proof edge_is_a_stretch(numbered.original, numbered.members, i)
-    edge = member.edge.map(up => {
-      summary = summary_of(up.parent, member.node)
-      Edge { parent: id_of(up.parent), length: up.length, summary }
-    })
-
-    node = id_of(member.node)
-    members.push(Member { node, is_chosen: member.is_chosen, level: member.level, edge })
-  }
-
-  members
 }
 
 fn indexes_of<Id: Key + Copy + Owned, Summary: Owned>(
