@@ -295,6 +295,15 @@ spec fn Combiner.combines_to(self, upper: Summary, lower: Summary, whole: Summar
   @join(upper, lower) returns _ and identical(@join(upper, lower), whole)
 }
 
+// Whether a map has just the members' nodes or ids, each with an index where it's found.
+spec fn is_index_of<Node: Key + Owned, Summary: Owned>(
+  indexes: Map<Node, Int>,
+  members: [Member<Summary, Node>],
+) -> Bool {
+  (every member in members { indexes.has(member.node) })
+    and every node, index in indexes { 0 <= index < members.size and members[index].node == node }
+}
+
 spec fn is_member<Summary: Owned>(node: Int, members: [Member<Summary>]) -> Bool {
   any member in members { member.node == node }
 }

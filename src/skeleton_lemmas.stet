@@ -8,11 +8,6 @@ spec fn Forest.are_positions_of(self, picked: [Int], chosen: [Int]) -> Bool {
   }
 }
 
-spec fn is_index_of<Summary: Owned>(indexes: Map<Int, Int>, members: [Member<Summary>]) -> Bool {
-  (every member in members { indexes.has(member.node) })
-    and every node, index in indexes { 0 <= index < members.size and members[index].node == node }
-}
-
 spec fn is_one_level_down(member: Member<()>, members: [Member<()>]) -> Bool {
   edge = member.edge else return member.level == 0
   any parent in members {

@@ -51,7 +51,7 @@ fn TaxonomySkeleton.without<Id, Summary, Other: Owned>(
   summary_of: fn(Int, Int) -> Other,
 ) -> TaxonomySkeleton<Id, Other> fails NotInSkeleton<Id> {
   numbered = @numbered_without(dropped)
-  members = summarized_members(numbered, node => @id_of(node), summary_of)
+  members = summarized_members(numbered, node => @member_id(node), summary_of)
 
   // This makes the proof much quicker.
   prove every i, plain in numbered.members { is_named_member(@directory.ids, plain, members[i]) }
@@ -75,7 +75,7 @@ fn TaxonomySkeleton.numbered_without(self, dropped: [Id]) -> Skeleton<()> fails 
     every member in result.members { @numbered.has(member.node) }
   }
 
-  nodes = dropped.map(id => @node_of(id) else fail @refusal(dropped))
-  prove nodes == dropped.map(id => @node(id))
+  nodes = dropped.map(id => @member_node(id) else fail @refusal(dropped))
+  prove nodes == dropped.map(id => @taxonomy_node(id))
   @numbered.dropping(nodes) catch _ { fail @refusal(dropped) }
 }

@@ -14,7 +14,8 @@ pub spec fn Taxonomy.has_all(self, ids: [Id]) -> Bool {
 // The parent of an id's entry.
 pub spec fn Taxonomy.link(self, id: Id) -> Id? { @named(@forest.link(@node(id))) }
 
-// An unknown id is given a number that isn't a node.
+// These two translate between ids and nodes. An unknown id is given a number that isn't a node, and
+// such a number has no id.
 spec fn Taxonomy.node(self, id: Id) -> Int { @directory.find(id) else -1 }
 
 spec fn Taxonomy.named(self, node: Int?) -> Id? { try @directory.ids.get(try node) }
@@ -58,23 +59,15 @@ spec fn is_named_member<Id: Key + Copy + Owned, Summary: Owned>(
     and member.edge?.length == plain.edge?.length
 }
 
-// Whether a map has just the members' ids, each with an index where it's found.
-spec fn are_indexes<Id: Key + Owned, Summary: Owned>(
-  indexes: Map<Id, Int>,
-  members: [Member<Summary, Id>],
-) -> Bool {
-  (every member in members { indexes.has(member.node) })
-    and every id, i in indexes { 0 <= i < members.size and members[i].node == id }
-}
-
 // Whether an id's entry is a member.
 pub spec fn TaxonomySkeleton.has(self, id: Id) -> Bool {
   any member in @members { member.node == @directory.current(id) }
 }
 
-spec fn TaxonomySkeleton.node(self, id: Id) -> Int { @directory.find(id) else -1 }
+// These two are the `node` and `named` of the taxonomy that it came from, so they know every entry.
+spec fn TaxonomySkeleton.taxonomy_node(self, id: Id) -> Int { @directory.find(id) else -1 }
 
-spec fn TaxonomySkeleton.named(self, node: Int?) -> Id? { try @directory.ids.get(try node) }
+spec fn TaxonomySkeleton.taxonomy_id(self, node: Int?) -> Id? { try @directory.ids.get(try node) }
 
 // Whether a skeleton is the same forest's, for the chosen entries that aren't dropped. It says
 // nothing of the edges' summaries.
@@ -99,7 +92,7 @@ spec fn TaxonomySkeleton.covers<Id, Summary: Owned + Copy>(
 }
 
 spec fn TaxonomySkeleton.nodes_left(self, dropped: [Id]) -> [Int] {
-  @numbered.chosen_except(dropped.map(id => @node(id)))
+  @numbered.chosen_except(dropped.map(id => @taxonomy_node(id)))
 }
 
 // Whether a refusal names just the ids that aren't members, once each, and none by an alias.

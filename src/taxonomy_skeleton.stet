@@ -14,7 +14,7 @@ pub type TaxonomySkeleton<Id: Key + Ordered + Copy + Owned, Summary: Owned> {
   // The taxonomy's. Only claims can read this, and it takes no memory.
   directory: ProofOnly<Frozen<Directory<Id>>>,
 } where members.size == numbered.members.size
-  claim are_indexes(@indexes, @members) and identical(@aliases, @directory.aliases)
+  claim is_index_of(@indexes, @members) and identical(@aliases, @directory.aliases)
   claim every i, plain in @numbered.members { is_named_member(@directory.ids, plain, @members[i]) }
 
 // A skeleton's question fails with this if any of its ids aren't members, whether or not the
@@ -93,13 +93,13 @@ fn Taxonomy.skeleton_by_nodes<Id, Summary: Owned, E>(
 fn indexes_of<Id: Key + Copy + Owned, Summary: Owned>(
   members: [Member<Summary, Id>],
 ) -> Map<Id, Int> {
-  claim are_indexes(result, members)
+  claim is_index_of(result, members)
 
   var indexes = Map<Id, Int>()
   indexes.reserve(members.size)
   for i, member in members {
     // This saves each user's release from having to find it for their own ids.
-    invariant are_indexes(indexes, members[..i])
+    invariant is_index_of(indexes, members[..i])
 
     indexes[member.node] = i
   }
@@ -122,7 +122,7 @@ pub fn TaxonomySkeleton.index_of(self, id: Id) -> Int? {
   claim terminates
   claim (result is not none) == @has(id)
   claim if result is some(index) { @members.get(index)?.node == @directory.current(id) }
-  claim result == @numbered.index_of(@node(id))
+  claim result == @numbered.index_of(@taxonomy_node(id))
 
   try @indexes.get(@current(id))
 }
@@ -148,10 +148,10 @@ pub fn TaxonomySkeleton.common_ancestor(self, a: Id, b: Id) -> Id? fails NotInSk
   claim succeeds == (@has(a) and @has(b))
   claim if fails refusal { @is_refusal_of(refusal, [a, b]) }
   claim if succeeds {
-    result == @named(@numbered.original.fork_of(@node(a), @node(b)))
+    result == @taxonomy_id(@numbered.original.fork_of(@taxonomy_node(a), @taxonomy_node(b)))
   }
 
-  @id_of(try @ask(a, b, (x, y) => @numbered.common_ancestor(x, y)))
+  @member_id(try @ask(a, b, (x, y) => @numbered.common_ancestor(x, y)))
 }
 
 // Whether `ancestor` is at or above `id`, as it is in the taxonomy.
@@ -161,7 +161,7 @@ pub fn TaxonomySkeleton.is_ancestor(self, ancestor: Id, id: Id) -> Bool fails No
   claim succeeds == (@has(ancestor) and @has(id))
   claim if fails refusal { @is_refusal_of(refusal, [ancestor, id]) }
   claim if succeeds {
-    result == @numbered.original.is_above(@node(ancestor), @node(id))
+    result == @numbered.original.is_above(@taxonomy_node(ancestor), @taxonomy_node(id))
   }
 
   @ask(ancestor, id, (x, y) => @numbered.is_ancestor(x, y))
@@ -173,7 +173,9 @@ pub fn TaxonomySkeleton.distance(self, a: Id, b: Id) -> Int? fails NotInSkeleton
   claim terminates
   claim succeeds == (@has(a) and @has(b))
   claim if fails refusal { @is_refusal_of(refusal, [a, b]) }
-  claim if succeeds { result == @numbered.original.distance_of(@node(a), @node(b)) }
+  claim if succeeds {
+    result == @numbered.original.distance_of(@taxonomy_node(a), @taxonomy_node(b))
+  }
 
   @ask(a, b, (x, y) => @numbered.distance(x, y))
 }
@@ -185,7 +187,7 @@ fn TaxonomySkeleton.ask<Id, Summary, Answer: Owned>(
   b: Id,
   question: fn(Int, Int) -> Answer fails UnknownNode,
 ) -> Answer fails NotInSkeleton<Id> {
-  (some(x), some(y)) = (@node_of(a), @node_of(b)) else fail @refusal([a, b])
+  (some(x), some(y)) = (@member_node(a), @member_node(b)) else fail @refusal([a, b])
   question(x, y) catch _ { fail @refusal([a, b]) }
 }
 
@@ -203,15 +205,16 @@ fn TaxonomySkeleton.current(self, id: Id) -> Id {
   @aliases.get(id) else id
 }
 
-// These two only know the members.
-fn TaxonomySkeleton.node_of(self, id: Id) -> Int? {
-  claim result == if @has(id) { @node(id) } else { none }
+// These two translate just the members, which are all that a skeleton keeps. Its claims can also
+// speak of any other entry, by `taxonomy_node` and `taxonomy_id`.
+fn TaxonomySkeleton.member_node(self, id: Id) -> Int? {
+  claim result == if @has(id) { @taxonomy_node(id) } else { none }
 
   @numbered.members[try @index_of(id)].node
 }
 
-fn TaxonomySkeleton.id_of(self, node: Int) -> Id {
-  claim result == @named(node)
+fn TaxonomySkeleton.member_id(self, node: Int) -> Id {
+  claim result == @taxonomy_id(node)
 
   @members[@numbered.indexes[node]].node
 }
