@@ -50,18 +50,7 @@ fn TaxonomySkeleton.without<Id, Summary, Other: Owned>(
   dropped: [Id],
   summary_of: fn(Int, Int) -> Other,
 ) -> TaxonomySkeleton<Id, Other> fails NotInSkeleton<Id> {
-  numbered = @numbered_without(dropped)
-  members = summarized_members(numbered, node => @member_id(node), summary_of)
-
-  // This makes the proof much quicker.
-  prove every i, plain in numbered.members { is_named_member(@directory.ids, plain, members[i]) }
-  TaxonomySkeleton {
-    indexes: indexes_of(members),
-    members,
-    numbered,
-    aliases: @aliases,
-    directory: @directory,
-  }
+  in_ids(@numbered_without(dropped), @aliases, @directory, node => @member_id(node), summary_of)
 }
 
 fn TaxonomySkeleton.numbered_without(self, dropped: [Id]) -> Skeleton<()> fails NotInSkeleton<Id> {

@@ -80,14 +80,19 @@ fn Taxonomy.skeleton_by_nodes<Id, Summary: Owned, E>(
   }
 
   numbered = @ask(chosen, nodes => @forest.skeleton(nodes))
-  members = summarized_members(numbered, node => @id_of(node), summary_of)
-  TaxonomySkeleton {
-    indexes: indexes_of(members),
-    members,
-    numbered,
-    aliases: @directory.aliases,
-    directory: proof_only(@directory),
-  }
+  in_ids(numbered, @directory.aliases, proof_only(@directory), node => @id_of(node), summary_of)
+}
+
+// Gives a numbered skeleton its members' ids, and the summary for its two nodes on each edge.
+fn in_ids<Id: Key + Ordered + Copy + Owned, Summary: Owned, E>(
+  take numbered: Skeleton<()>,
+  take aliases: Frozen<Map<Id, Id>>,
+  directory: ProofOnly<Frozen<Directory<Id>>>,
+  id_of: fn(Int) -> Id,
+  summary_of: fn(Int, Int) -> Summary fails E,
+) -> TaxonomySkeleton<Id, Summary> fails E {
+  members = summarized_members(numbered, id_of, summary_of)
+  TaxonomySkeleton { indexes: indexes_of(members), members, numbered, aliases, directory }
 }
 
 fn indexes_of<Id: Key + Copy + Owned, Summary: Owned>(
