@@ -27,7 +27,7 @@ spec fn has_current_ids<Id: Key + Copy>(
 
 // Numbers some ids, which may repeat and be in any order.
 pub fn Directory.new(take ids: List<Id>) -> Directory<Id> {
-  claim result.is_in_order()
+  claim result.is_in_order() and result.aliases.is_empty()
   claim every id: Id {
     result.has(id) == (old ids).has(id) and result.is_own(id) == result.has(id)
   }
@@ -49,10 +49,11 @@ pub fn Directory.new(take ids: List<Id>) -> Directory<Id> {
   Directory { ids, nodes, aliases: Frozen.of(Map()) }
 }
 
-// Adds other names for its nodes.
+// Gives a directory its aliases, which are other names for its nodes. This is done only once.
 pub fn Directory.with_aliases(take self, aliases: [(Id, Int)]) -> Directory<Id> {
   spec are_distinct = aliases.all_distinct(pair => pair.0)
 
+  require @aliases.is_empty()
   require every pair in aliases { not @has(pair.0) and 0 <= pair.1 < @ids.size }
 
   claim never panics
@@ -65,9 +66,9 @@ pub fn Directory.with_aliases(take self, aliases: [(Id, Int)]) -> Directory<Id> 
     result.find(id) == @find(id) or any pair in aliases { pair.0 == id }
   }
 
-  Directory { ids, nodes: own, aliases: earlier } = take self
+  Directory { ids, nodes: own, .. } = take self
   spec before = own
-  var nodes = own, current_ids = copy earlier.value
+  var nodes = own, current_ids = Map<Id, Id>()
   for done, (alias, node) in aliases {
     invariant every id: Id {
       nodes.get(id) == before.get(id) or any i in 0..done { aliases[i].0 == id }

@@ -1,5 +1,8 @@
 // Checks a taxonomy's rows and aliases, and turns them into a numbered forest.
 //
+// Three directories are used here. `entries` has just the rows' own ids, `retired` has just the
+// aliases, and `names` has the entries and leads each alias to its entry's node.
+//
 // A stage's claims hold if it `is_ready`, which the stages before it ensure. A `proved require`
 // would be proved again in each user's project, and could stop their release.
 
@@ -41,7 +44,7 @@ pub data Source<Id: Key + Ordered + Copy + Owned> { rows: [(Id, Id?)], aliases: 
 // Numbers the entries, and gives each alias the node of the entry at the end of its chain.
 pub fn Source.directory(self) -> Directory<Id> fails InvalidTaxonomy<Id> {
   claim if fails fault { @is_right_refusal(fault) }
-  claim if succeeds { @is_sound_up_to(4) and @is_numbered_by(result) }
+  claim if succeeds { @is_sound_up_to(:alias_loop) and @is_numbered_by(result) }
   claim if succeeds {
     every pair in @aliases { @current(pair.0) == @current(pair.1) }
   }
@@ -69,7 +72,7 @@ fn Source.targets(self, entries: Directory<Id>) -> Map<Id, Id> fails InvalidTaxo
   spec is_ready = every id: Id { entries.has(id) == @is_entry(id) }
 
   claim if is_ready and fails fault { @is_right_refusal(fault) }
-  claim if is_ready and succeeds { @is_sound_up_to(3) }
+  claim if is_ready and succeeds { @is_sound_up_to(:unknown_target) }
   claim if succeeds {
     every id: Id { result.get(id) == next(@aliases, id) }
   }
@@ -99,7 +102,7 @@ fn Source.targets(self, entries: Directory<Id>) -> Map<Id, Id> fails InvalidTaxo
 
 // Lists each alias once, with the entry at the end of its chain.
 fn Source.chain_ends(self, targets: Map<Id, Id>) -> List<(Id, Id)> fails InvalidTaxonomy<Id> {
-  spec is_ready = @is_sound_up_to(3)
+  spec is_ready = @is_sound_up_to(:unknown_target)
     and (every id: Id { targets.get(id) == next(@aliases, id) })
     and every pair in @aliases { @is_known(pair.1) }
 
@@ -107,7 +110,10 @@ fn Source.chain_ends(self, targets: Map<Id, Id>) -> List<(Id, Id)> fails Invalid
 
   claim never panics
   claim if is_ready and fails fault { @is_right_refusal(fault) }
-  claim if is_ready and succeeds { @is_sound_up_to(4) and result.all_distinct(end => end.0) }
+  claim if is_ready and succeeds {
+    @is_sound_up_to(:alias_loop) and result.all_distinct(end => end.0)
+  }
+
   claim if is_ready and succeeds {
     every end in result {
       @is_alias(end.0) and @current(end.0) == end.1 and @is_entry(end.1)
@@ -125,82 +131,82 @@ fn Source.chain_ends(self, targets: Map<Id, Id>) -> List<(Id, Id)> fails Invalid
   prove every id: Id { retired.has(id) == @is_alias(id) }
   links = retired.ids.map(alias => retired.find(targets[alias]))
   proof if is_ready { lowest_loop_is_first(self, retired, links) }
-  chains = index(links, retired, alias => :alias_loop(alias))
+  alias_forest = index(links, retired, alias => :alias_loop(alias))
 
   prove every node, alias in retired.ids {
     if is_ready {
-      chains.follow(node, chains.depth_of(node)) is some(root)
-        and chains.has(root)
+      alias_forest.follow(node, alias_forest.depth_of(node)) is some(root)
+        and alias_forest.has(root)
         and targets.get(retired.ids[root]) == @current(alias)
         and not @is_alias(@current(alias))
     }
   } by {
-    chain_ends_at_root(@aliases, retired, links, chains, node, @aliases.size)
+    chain_ends_at_root(@aliases, retired, links, alias_forest, node, @aliases.size)
   }
 
   retired.ids.map(alias => {
-    last = chains.root(retired.node(alias)) catch _ { panic("each alias has a node") }
+    last = alias_forest.root(retired.node(alias)) catch _ { panic("each alias has a node") }
     (alias, targets[retired.ids[last]])
   })
 }
 
 // The forest that the rows describe, given their directory.
-pub fn Source.forest(self, entries: Directory<Id>) -> Forest fails InvalidTaxonomy<Id> {
-  spec is_ready = @is_sound_up_to(4) and @is_numbered_by(entries)
+pub fn Source.forest(self, names: Directory<Id>) -> Forest fails InvalidTaxonomy<Id> {
+  spec is_ready = @is_sound_up_to(:alias_loop) and @is_numbered_by(names)
 
-  claim if succeeds { result.size() == entries.ids.size }
+  claim if succeeds { result.size() == names.ids.size }
   claim if is_ready and fails fault { @is_right_refusal(fault) }
   claim if is_ready and succeeds { @is_sound() }
   claim if is_ready and succeeds {
     every row in @rows {
-      entries.find(row.0) is some(node) and @is_link_for(row, entries, result.link(node))
+      names.find(row.0) is some(node) and @is_link_for(row, names, result.link(node))
     }
   }
 
-  parents = @parents(entries)
-  prove if is_ready { are_numbered(@links(), entries, parents) }
-  proof if is_ready { cycles_match(@links(), entries, parents) }
-  index(parents, entries, id => :cycle(id))
+  parents = @parents(names)
+  prove if is_ready { are_numbered(@links(), names, parents) }
+  proof if is_ready { cycles_match(@links(), names, parents) }
+  index(parents, names, id => :cycle(id))
 }
 
 // Each node's parent.
-fn Source.parents(self, entries: Directory<Id>) -> List<Int?> fails InvalidTaxonomy<Id> {
-  spec is_ready = @is_sound_up_to(4) and @is_numbered_by(entries)
+fn Source.parents(self, names: Directory<Id>) -> List<Int?> fails InvalidTaxonomy<Id> {
+  spec is_ready = @is_sound_up_to(:alias_loop) and @is_numbered_by(names)
 
-  claim if succeeds { are_links_of(result, entries) }
+  claim if succeeds { are_links_of(result, names) }
   claim if is_ready and fails fault { @is_right_refusal(fault) }
-  claim if is_ready and succeeds { @is_sound_up_to(6) }
+  claim if is_ready and succeeds { @is_sound_up_to(:rows_disagree) }
   claim if is_ready and succeeds {
     every row in @rows {
-      entries.find(row.0) is some(node) and @is_link_for(row, entries, result[node])
+      names.find(row.0) is some(node) and @is_link_for(row, names, result[node])
     }
   }
 
   orphans = @rows.filter_map(((id, link)) => {
-    if link is some(parent) and not entries.has(parent) { (id, parent) } else { none }
+    if link is some(parent) and not names.has(parent) { (id, parent) } else { none }
   })
 
   if orphans.min() is some((id, parent)) { fail :unknown_parent(id, parent) }
 
   prove every row in @rows {
-    if row.1 is some(parent) { entries.has(parent) }
+    if row.1 is some(parent) { names.has(parent) }
   }
 
-  prove if is_ready { @is_sound_up_to(5) }
+  prove if is_ready { @is_sound_up_to(:unknown_parent) }
 
   // One row is kept for each entry, and any other has to mean the same.
-  links = @rows.map(row => numbered(row, entries))
+  links = @rows.map(row => numbered(row, names))
   prove if is_ready {
     every i, row in @rows {
-      entries.find(row.0) == links[i].0
-        and entries.ids[links[i].0] == row.0
-        and @is_link_for(row, entries, links[i].1)
+      names.find(row.0) == links[i].0
+        and names.ids[links[i].0] == row.0
+        and @is_link_for(row, names, links[i].1)
     }
   }
 
-  var parents = List<Int?>.filled(entries.ids.size, none)
+  var parents = List<Int?>.filled(names.ids.size, none)
   for done, (node, parent) in links {
-    invariant are_links_of(parents, entries)
+    invariant are_links_of(parents, names)
     invariant every i in 0..done {
       any j in 0..done {
         links[j].0 == links[i].0 and parents[links[i].0] == links[j].1
@@ -219,48 +225,45 @@ fn Source.parents(self, entries: Directory<Id>) -> List<Int?> fails InvalidTaxon
   }
 
   prove every link in links {
-    if is_ready and parents[link.0] != link.1 { @has_fault(:rows_disagree(entries.ids[link.0])) }
+    if is_ready and parents[link.0] != link.1 { @has_fault(:rows_disagree(names.ids[link.0])) }
   }
 
   disputed = links.filter(((node, parent)) => parents[node] != parent).map(link => link.0)
   prove every id: Id {
     if is_ready and @has_fault(:rows_disagree(id)) {
-      entries.find(id) is some(node) and disputed.has(node)
+      names.find(id) is some(node) and disputed.has(node)
     }
   }
 
-  if disputed.min() is some(node) { fail :rows_disagree(entries.ids[node]) }
+  if disputed.min() is some(node) { fail :rows_disagree(names.ids[node]) }
   parents
 }
 
 // A row's node and its parent's. An entry that's its own parent is a root.
-fn numbered<Id: Key + Ordered + Copy + Owned>(
-  row: (Id, Id?),
-  entries: Directory<Id>,
-) -> (Int, Int?) {
-  node = entries.node(row.0)
-  parent = if row.1 is some(id) { entries.node(id) } else { node }
+fn numbered<Id: Key + Ordered + Copy + Owned>(row: (Id, Id?), names: Directory<Id>) -> (Int, Int?) {
+  node = names.node(row.0)
+  parent = if row.1 is some(id) { names.node(id) } else { node }
   (node, if parent == node { none } else { parent })
 }
 
 // Whether each of a directory's nodes has a link, which is none or leads to one of them.
-fn are_links_of<Id: Key + Ordered + Copy + Owned>(links: [Int?], names: Directory<Id>) -> Bool {
-  links.size == names.ids.size and links.all(link => 0 <= (link else 0) < links.size)
+fn are_links_of<Id: Key + Ordered + Copy + Owned>(links: [Int?], numbering: Directory<Id>) -> Bool {
+  links.size == numbering.ids.size and links.all(link => 0 <= (link else 0) < links.size)
 }
 
 // Indexes links between a directory's nodes, or fails with `on_cycle` of the lowest id on a cycle.
 fn index<Id: Key + Ordered + Copy + Owned>(
   links: [Int?],
-  names: Directory<Id>,
+  numbering: Directory<Id>,
   on_cycle: fn(Id) -> InvalidTaxonomy<Id>,
 ) -> Forest fails InvalidTaxonomy<Id> {
-  require are_links_of(links, names)
+  require are_links_of(links, numbering)
 
   claim never panics
 
   Forest(links) catch fault {
     match fault {
-      :cycle(node) => fail on_cycle(names.ids[node])
+      :cycle(node) => fail on_cycle(numbering.ids[node])
       :too_many_nodes => fail :too_many_ids
       :unknown_parent(_, _) => panic("a directory only gives out its own nodes")
     }

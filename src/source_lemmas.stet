@@ -5,14 +5,14 @@ part of source
 // Whether `numbered` has the same links, apart from those that lead out of the directory.
 spec fn are_numbered<Id: Key + Ordered + Copy + Owned>(
   links: [(Id, Id)],
-  names: Directory<Id>,
+  numbering: Directory<Id>,
   numbered: [Int?],
 ) -> Bool {
-  numbered.size == names.ids.size
-    and (every link in links { names.is_own(link.0) })
-    and every node, id in names.ids {
-      if next(links, id) is some(target) and names.is_own(target) {
-        numbered[node] == names.find(target)
+  numbered.size == numbering.ids.size
+    and (every link in links { numbering.is_own(link.0) })
+    and every node, id in numbering.ids {
+      if next(links, id) is some(target) and numbering.is_own(target) {
+        numbered[node] == numbering.find(target)
       } else {
         numbered[node] is none
       }
@@ -21,40 +21,42 @@ spec fn are_numbered<Id: Key + Ordered + Copy + Owned>(
 
 proof fn follow_matches<Id: Key + Ordered + Copy + Owned>(
   links: [(Id, Id)],
-  names: Directory<Id>,
+  numbering: Directory<Id>,
   numbered: [Int?],
   node: Int,
   steps: Int,
   end: Int,
 ) {
-  require are_numbered(links, names, numbered), 0 <= node < numbered.size, 0 <= end < numbered.size
+  require are_numbered(links, numbering, numbered),
+    0 <= node < numbered.size,
+    0 <= end < numbered.size
 
-  claim (follow(links, names.ids[node], steps) == names.ids[end])
+  claim (follow(links, numbering.ids[node], steps) == numbering.ids[end])
     == (order.follow(numbered, node, steps) == end)
 
   if steps > 0 and numbered[node] is some(parent) {
-    follow_matches(links, names, numbered, parent, steps - 1, end)
+    follow_matches(links, numbering, numbered, parent, steps - 1, end)
   }
 }
 
 proof fn cycles_match<Id: Key + Ordered + Copy + Owned>(
   links: [(Id, Id)],
-  names: Directory<Id>,
+  numbering: Directory<Id>,
   numbered: [Int?],
 ) {
-  require are_numbered(links, names, numbered)
+  require are_numbered(links, numbering, numbered)
 
   claim every id: Id {
-    if leads_back(links, id) { names.is_own(id) }
+    if leads_back(links, id) { numbering.is_own(id) }
   }
 
-  claim every node, id in names.ids {
+  claim every node, id in numbering.ids {
     leads_back(links, id) == order.is_on_cycle(numbered, node)
   } by {
     prove every steps: Int {
       (follow(links, id, steps) == id) == (order.follow(numbered, node, steps) == node)
     } by {
-      follow_matches(links, names, numbered, node, steps, node)
+      follow_matches(links, numbering, numbered, node, steps, node)
     }
 
     prove every steps: Int {
@@ -70,25 +72,25 @@ proof fn cycles_match<Id: Key + Ordered + Copy + Owned>(
 // In the forest of the aliases, each is the child of its target.
 proof fn chain_ends_at_root<Id: Key + Ordered + Copy + Owned>(
   links: [(Id, Id)],
-  names: Directory<Id>,
+  numbering: Directory<Id>,
   numbered: [Int?],
-  chains: Forest,
+  alias_forest: Forest,
   node: Int,
   limit: Int,
 ) {
-  require are_numbered(links, names, numbered), chains.size() == numbered.size
-  require every other, link in numbered { chains.link(other) == link }
-  require every id in names.ids { next(links, id) is not none }
-  require chains.has(node), limit > chains.depth_of(node)
+  require are_numbered(links, numbering, numbered), alias_forest.size() == numbered.size
+  require every other, link in numbered { alias_forest.link(other) == link }
+  require every id in numbering.ids { next(links, id) is not none }
+  require alias_forest.has(node), limit > alias_forest.depth_of(node)
   decreases limit
 
-  claim chains.follow(node, chains.depth_of(node)) is some(root)
-    and chains.has(root)
-    and next(links, names.ids[root]) == chain_end(links, names.ids[node], limit)
-    and not names.is_own(chain_end(links, names.ids[node], limit))
+  claim alias_forest.follow(node, alias_forest.depth_of(node)) is some(root)
+    and alias_forest.has(root)
+    and next(links, numbering.ids[root]) == chain_end(links, numbering.ids[node], limit)
+    and not numbering.is_own(chain_end(links, numbering.ids[node], limit))
 
-  if chains.link(node) is some(parent) {
-    chain_ends_at_root(links, names, numbered, chains, parent, limit - 1)
+  if alias_forest.link(node) is some(parent) {
+    chain_ends_at_root(links, numbering, numbered, alias_forest, parent, limit - 1)
   }
 }
 
@@ -116,11 +118,11 @@ proof fn lowest_loop_is_first<Id: Key + Ordered + Copy + Owned>(
   retired: Directory<Id>,
   links: [Int?],
 ) {
-  require given.is_sound_up_to(3),
+  require given.is_sound_up_to(:unknown_target),
     retired.is_in_order(),
     are_numbered(given.aliases, retired, links)
 
-  claim if order.is_forest(links) { given.is_sound_up_to(4) }
+  claim if order.is_forest(links) { given.is_sound_up_to(:alias_loop) }
   claim every node, alias in retired.ids {
     if order.is_first_fault(links, :cycle(node)) { given.is_right_refusal(:alias_loop(alias)) }
   }

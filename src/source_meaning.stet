@@ -54,13 +54,14 @@ pub spec fn Source.has_fault(self, fault: InvalidTaxonomy<Id>) -> Bool {
   }
 }
 
-pub spec fn Source.is_sound(self) -> Bool { @is_sound_up_to(7) }
+pub spec fn Source.is_sound(self) -> Bool { @is_sound_up_to(:cycle) }
 
-spec fn Source.is_sound_up_to(self, last_kind: Int) -> Bool {
+// Whether the data has no fault of one kind, or of any kind that's checked before it.
+spec fn Source.is_sound_up_to(self, last: FaultKind) -> Bool {
   opaque
 
   every fault: InvalidTaxonomy<Id> {
-    if kind(fault) <= last_kind { not @has_fault(fault) }
+    if Int(kind(fault)) <= Int(last) { not @has_fault(fault) }
   }
 }
 
@@ -75,16 +76,27 @@ pub spec fn Source.is_right_refusal(self, fault: InvalidTaxonomy<Id>) -> Bool {
   }
 }
 
-spec fn kind<Id: Owned>(fault: InvalidTaxonomy<Id>) -> Int {
+// The kinds of fault, in the order that they're checked.
+type FaultKind =
+  | alias_has_row
+  | two_targets
+  | unknown_target
+  | alias_loop
+  | unknown_parent
+  | rows_disagree
+  | cycle
+  | too_many_ids
+
+spec fn kind<Id: Owned>(fault: InvalidTaxonomy<Id>) -> FaultKind {
   match fault {
-    :alias_has_row(_) => 1
-    :two_targets(_) => 2
-    :unknown_target(_, _) => 3
-    :alias_loop(_) => 4
-    :unknown_parent(_, _) => 5
-    :rows_disagree(_) => 6
-    :cycle(_) => 7
-    :too_many_ids => 8
+    :alias_has_row(_) => :alias_has_row
+    :two_targets(_) => :two_targets
+    :unknown_target(_, _) => :unknown_target
+    :alias_loop(_) => :alias_loop
+    :unknown_parent(_, _) => :unknown_parent
+    :rows_disagree(_) => :rows_disagree
+    :cycle(_) => :cycle
+    :too_many_ids => :too_many_ids
   }
 }
 
@@ -100,7 +112,7 @@ spec fn comes_before<Id: Ordered + Copy + Owned>(
     (:unknown_parent(x, p), :unknown_parent(y, q)) => x < y or (x == y and p < q)
     (:rows_disagree(x), :rows_disagree(y)) => x < y
     (:cycle(x), :cycle(y)) => x < y
-    else => kind(a) < kind(b)
+    else => Int(kind(a)) < Int(kind(b))
   }
 }
 
