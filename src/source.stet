@@ -182,61 +182,57 @@ fn Source.parents(self, names: Directory<Id>) -> List<Int?> fails InvalidTaxonom
     }
   }
 
+  @check_parents_are_known(names)
+
+  // One row is kept for each entry, and any other has to mean the same.
+  links = @rows.map(row => numbered(row, names))
+  prove if is_ready { @are_numbered_rows(links, names) }
+  parents = one_parent_each(links, names.ids.size)
+  proof if is_ready { disputes_are_faults(self, names, links, parents) }
+  if lowest_disputed(links, parents) is some(node) { fail :rows_disagree(names.ids[node]) }
+  parents
+}
+
+fn Source.check_parents_are_known(self, names: Directory<Id>) fails InvalidTaxonomy<Id> {
+  spec is_ready = @is_sound_up_to(:alias_loop) and @is_numbered_by(names)
+
+  claim if is_ready and fails fault { @is_right_refusal(fault) }
+  claim if is_ready and succeeds { @is_sound_up_to(:unknown_parent) }
+  claim if succeeds {
+    every row in @rows {
+      if row.1 is some(parent) { names.has(parent) }
+    }
+  }
+
   orphans = @rows.filter_map(((id, link)) => {
     if link is some(parent) and not names.has(parent) { (id, parent) } else { none }
   })
 
   if orphans.min() is some((id, parent)) { fail :unknown_parent(id, parent) }
+}
 
-  prove every row in @rows {
-    if row.1 is some(parent) { names.has(parent) }
-  }
+// Gives each node the parent from one of its links.
+fn one_parent_each(links: [(Int, Int?)], size: Size) -> List<Int?> {
+  claim result.size == size and are_taken_from(links, result)
 
-  prove if is_ready { @is_sound_up_to(:unknown_parent) }
-
-  // One row is kept for each entry, and any other has to mean the same.
-  links = @rows.map(row => numbered(row, names))
-  prove if is_ready {
-    every i, row in @rows {
-      names.find(row.0) == links[i].0
-        and names.ids[links[i].0] == row.0
-        and @is_link_for(row, names, links[i].1)
-    }
-  }
-
-  var parents = List<Int?>.filled(names.ids.size, none)
+  var parents = List<Int?>.filled(size, none)
   for done, (node, parent) in links {
-    invariant are_links_of(parents, names)
-    invariant every i in 0..done {
-      any j in 0..done {
-        links[j].0 == links[i].0 and parents[links[i].0] == links[j].1
-      }
-    }
+    invariant parents.size == size and are_taken_from(links[..done], parents)
 
     parents[node] = parent
   }
 
-  prove every i, row in @rows {
-    every j in 0..links.size {
-      if is_ready and links[i].0 == links[j].0 and links[i].1 != links[j].1 {
-        @has_fault(:rows_disagree(row.0))
-      }
-    }
-  }
-
-  prove every link in links {
-    if is_ready and parents[link.0] != link.1 { @has_fault(:rows_disagree(names.ids[link.0])) }
-  }
-
-  disputed = links.filter(((node, parent)) => parents[node] != parent).map(link => link.0)
-  prove every id: Id {
-    if is_ready and @has_fault(:rows_disagree(id)) {
-      names.find(id) is some(node) and disputed.has(node)
-    }
-  }
-
-  if disputed.min() is some(node) { fail :rows_disagree(names.ids[node]) }
   parents
+}
+
+// The lowest node that has a link to some other parent than the one that it was given.
+fn lowest_disputed(links: [(Int, Int?)], parents: [Int?]) -> Int? {
+  claim if result is some(node) { is_disputed(node, links, parents) }
+  claim every link in links {
+    if parents.get(link.0) != some(link.1) { result is some(node) and node <= link.0 }
+  }
+
+  links.filter(((node, parent)) => parents[node] != parent).map(link => link.0).min()
 }
 
 // A row's node and its parent's. An entry that's its own parent is a root.

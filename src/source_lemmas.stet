@@ -129,3 +129,54 @@ proof fn lowest_loop_is_first<Id: Key + Ordered + Copy + Owned>(
 
   cycles_match(given.aliases, retired, links)
 }
+
+// Whether each link is its row's node, and that of the parent that the row means.
+spec fn Source.are_numbered_rows(self, links: [(Int, Int?)], names: Directory<Id>) -> Bool {
+  links.size == @rows.size and every i, row in @rows {
+    names.find(row.0) == links[i].0
+      and names.ids.get(links[i].0) == row.0
+      and @is_link_for(row, names, links[i].1)
+  }
+}
+
+// Whether each node that has links has the parent from one of them, and no other node has a parent.
+spec fn are_taken_from(links: [(Int, Int?)], parents: [Int?]) -> Bool {
+  (every link in links {
+    any kept in links { kept.0 == link.0 and parents.get(link.0) == some(kept.1) }
+  })
+    and every parent in parents {
+      parent is none or any link in links { link.1 == parent }
+    }
+}
+
+spec fn is_disputed(node: Int, links: [(Int, Int?)], parents: [Int?]) -> Bool {
+  any link in links { link.0 == node and parents.get(node) != some(link.1) }
+}
+
+// An entry's rows disagree exactly if one of them differs from the one that was kept.
+proof fn disputes_are_faults<Id: Key + Ordered + Copy + Owned>(
+  given: Source<Id>,
+  names: Directory<Id>,
+  links: [(Int, Int?)],
+  parents: [Int?],
+) {
+  require given.are_numbered_rows(links, names), are_taken_from(links, parents)
+
+  claim every node, id in names.ids {
+    if is_disputed(node, links, parents) { given.has_fault(:rows_disagree(id)) }
+  }
+
+  claim every id: Id {
+    if given.has_fault(:rows_disagree(id)) {
+      names.find(id) is some(node) and is_disputed(node, links, parents)
+    }
+  }
+
+  prove every i, row in given.rows {
+    every j in 0..links.size {
+      if links[i].0 == links[j].0 and links[i].1 != links[j].1 {
+        given.has_fault(:rows_disagree(row.0))
+      }
+    }
+  }
+}
