@@ -1,8 +1,6 @@
 // What summaries cost, which a caller can't see from their answers.
+import ./tests/combiners { alone, joined }
 import ./tests/samples { Shape }
-
-fn alone(node: Int) -> List<Int> { [node] }
-fn joined(upper: List<Int>, lower: List<Int>) -> List<Int> { upper + lower }
 
 // The number of bits in a size, which is just over its logarithm.
 fn bits(size: Int) -> Int { size.to_radix(2, 0).size }

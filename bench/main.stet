@@ -2,12 +2,11 @@
 // worst case for the processor's cache.
 import ancestors { Forest }
 import random
+import ../tests/combiners { add }
 import ../tests/samples { Shape }
 
 const size = 1_000_000
 const choice_size = 50
-
-fn add(upper: Int, lower: Int) -> Int { upper + lower }
 
 // Prints the mean time of a call. The answers' total is printed so that the work can't be dropped.
 fn time_calls<E>(name: Str, count: Int, call: fn(Int) -> Int fails E) fails E {

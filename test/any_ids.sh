@@ -3,8 +3,10 @@
 # A proof might not be found for the program's own types, and its user couldn't mend that.
 . test/support/user.sh
 
+copy_helpers tests/combiners.stet
 release_prints '18 18 18 18 18 18 18 18 18 18' <<'END'
 import local/ancestors { Overlap, Taxonomy, UnknownIds }
+import ./combiners { add }
 
 type Name = Text where 1 <= it.size <= 320
 type Ascii = Text where it.is_ascii()
@@ -12,8 +14,6 @@ type Filled = Text where it.size > 0
 type Lower = Text where it == it.lower_ascii() and not it.contains("..")
 type Code = distinct Text
 type Even = Int where it % 2 == 0
-
-fn add(upper: Int, lower: Int) -> Int { upper + lower }
 
 fn prints_like_a_refusal<Id: Copy + Owned + Shown>(from: Id, to: Id) -> Bool {
   overlap: Overlap<Id> = :along(from, to)

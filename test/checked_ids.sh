@@ -2,14 +2,14 @@
 # A program is released whichever check its ids have.
 . test/support/user.sh
 
+copy_helpers tests/combiners.stet
 for check in '1 <= it.size <= 320' '1 <= it.size <= 99' 'it.is_ascii()'; do
   echo "Text where $check"
   release_prints '5 ["cats", "lion", "lynx"] 10' <<END
 import local/ancestors { Taxonomy }
+import ./combiners { add }
 
 type Name = Text where $check
-
-fn add(upper: Int, lower: Int) -> Int { upper + lower }
 
 fn main() {
   taxonomy = Taxonomy<Name>($cats, $cat_aliases)

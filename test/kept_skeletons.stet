@@ -1,12 +1,11 @@
 // Keeps a tiny skeleton from each of five large taxonomies, and checks that their memory is let go.
 import ancestors { Taxonomy }
+import ./support/checks { confirm }
 import ./support/memory
 
 const size = 1_000_000
 const releases = 5
 const spare_megabytes = 50
-
-data Mismatch { what: Text }
 
 fn id(release: Int, taxon: Int) -> Text { "release {release} taxon {taxon}" }
 
@@ -24,12 +23,11 @@ fn main() {
 
   for release, skeleton in skeletons {
     expected = [id(release, 499_999)] + chosen(release)
-    if skeleton.nodes() != expected or lists[release] != expected {
-      fail Mismatch { what: "the members of release {release}" }
-    }
+    is_right = skeleton.nodes() == expected and lists[release] == expected
+    confirm(is_right, "the members of release {release}")
   }
 
   report = "{with_lists} MB with the lists, and {with_skeletons} MB with the skeletons"
   Console.print(report)
-  if with_skeletons > with_lists + spare_megabytes { fail Mismatch { what: report } }
+  confirm(with_skeletons <= with_lists + spare_megabytes, report)
 }

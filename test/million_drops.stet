@@ -1,42 +1,26 @@
 // Drops nodes from skeletons of a million members.
 import ancestors { Forest }
+import ../tests/combiners { add, end_to_end }
 import ../tests/samples { Shape }
+import ./support/checks { confirm, timed }
 
 const size = 1_000_000
 
 // Each drop takes a second or so. One that took quadratic time would take many minutes.
 const time_limit = 30s
 
-data Mismatch { what: Text }
-
-fn confirm(is_right: Bool, what: Str) {
-  if not is_right { fail Mismatch { what } }
-}
-
-fn timed<Answer: Owned, E>(what: Str, job: fn() -> Answer fails E) -> Answer fails Mismatch | E {
-  start = Clock.monotonic()
-  answer = job()
-  time = Clock.monotonic() - start
-  Console.print("{what}: {time.ms()} ms")
-  confirm(time < time_limit, "time for {what}")
-  answer
-}
-
-fn add(upper: Int, lower: Int) -> Int { upper + lower }
-fn end_to_end(upper: Text, lower: Text) -> Text { upper + lower }
-
 fn check_line(nodes: [Int]) {
-  line = Forest(List<Int?>.filled_by(size, node => if node == 0 { none } else { node - 1 }))
+  line = Forest(samples.line(size))
   (inner, last) = (nodes[1..size - 1], size - 1)
 
   summed = line.summarize(_ => 1, add).skeleton(nodes)
-  ends = timed("a line of sums", () => summed.dropping_with(inner, add))
+  ends = timed("a line of sums", time_limit, () => summed.dropping_with(inner, add))
   confirm(ends.nodes() == [0, last], "the line's ends")
   edge = ends.member(last).edge.map(up => (up.parent, up.length, up.summary))
   confirm(edge == (0, 999_999, 999_999), "the line's edge")
 
   labeled = line.skeleton_with(nodes, (_, bottom) => "{bottom}")
-  joined = timed("a line of texts", () => labeled.dropping_with(inner, end_to_end))
+  joined = timed("a line of texts", time_limit, () => labeled.dropping_with(inner, end_to_end))
   text = nodes[1..].map(node => "{node}").join("")
   confirm(joined.member(last).edge?.summary == text, "the line's text")
 }
@@ -46,7 +30,7 @@ fn check_shape(shape: Shape, nodes: [Int]) {
   whole = summarized.skeleton(nodes)
   for count in [1, size / 2, size - 100] {
     what = "{count} from {shape.name}"
-    smaller = timed(what, () => whole.dropping_with(nodes[..count], add))
+    smaller = timed(what, time_limit, () => whole.dropping_with(nodes[..count], add))
     confirm(smaller.members == summarized.skeleton(nodes[count..]).members, what)
   }
 }

@@ -1,18 +1,12 @@
 // Indexes a million nodes in each shape, and compares answers and a skeleton with the model's.
 import ancestors { Forest }
 import random
+import ../tests/combiners { add }
 import ../tests/model
 import ../tests/samples { Shape }
+import ./support/checks { confirm }
 
 const size = 1_000_000
-
-data Mismatch { what: Text }
-
-fn confirm(is_right: Bool, what: Str) {
-  if not is_right { fail Mismatch { what } }
-}
-
-fn add(upper: Int, lower: Int) -> Int { upper + lower }
 
 fn check_pair(forest: Forest, parents: [Int?], a: Int, b: Int) {
   confirm(forest.common_ancestor(a, b) == model.common_ancestor(parents, [a, b]), "common ancestor")

@@ -1,29 +1,14 @@
 // Indexes or refuses a million rows with 100,000 aliases in one chain, and then asks about them.
 import ancestors { Taxonomy }
 import random
+import ../tests/combiners { add }
+import ./support/checks { Mismatch, confirm, timed }
 
 const size = 1_000_000
 const alias_count = 100_000
 
 // Each job takes a second or so. One that kept scanning or copying would take many minutes.
 const time_limit = 60s
-
-data Mismatch { what: Text }
-
-fn confirm(is_right: Bool, what: Str) {
-  if not is_right { fail Mismatch { what } }
-}
-
-fn timed<Answer: Owned, E>(what: Str, job: fn() -> Answer fails E) -> Answer fails Mismatch | E {
-  start = Clock.monotonic()
-  answer = job()
-  time = Clock.monotonic() - start
-  Console.print("  {what}: {time.ms()} ms")
-  confirm(time < time_limit, "time to {what}")
-  answer
-}
-
-fn add(upper: Int, lower: Int) -> Int { upper + lower }
 
 fn refusal<Id: Key + Ordered + Copy + Owned + Shown>(
   rows: [(Id, Id?)],
@@ -41,7 +26,7 @@ fn check_line<Id: Key + Ordered + Copy + Owned + Shown>(id: fn(Int) -> Id, first
   rng.shuffle(edit aliases)
 
   (oldest, lowest) = (id(-alias_count), id(999_999_000))
-  taxonomy = timed("index", () => Taxonomy(rows, aliases + [(id(-1), lowest)]))
+  taxonomy = timed("index", time_limit, () => Taxonomy(rows, aliases + [(id(-1), lowest)]))
   confirm(taxonomy.size() == size and taxonomy.depth(oldest) == 999_999, "depth")
   confirm(taxonomy.path(oldest, id(0))?.size == size, "path")
 
@@ -50,18 +35,18 @@ fn check_line<Id: Key + Ordered + Copy + Owned + Shown>(id: fn(Int) -> Id, first
   confirm(skeleton.member(oldest).edge?.length == 999_994, "skeleton's edge")
 
   check_speed(taxonomy, id)
-  looped = timed("refuse a loop", () => refusal(rows, aliases + [(id(-1), oldest)]))
+  looped = timed("refuse a loop", time_limit, () => refusal(rows, aliases + [(id(-1), oldest)]))
   confirm(looped == "the targets from the alias {first_in_loop} lead back to it", looped)
 
   // With the root under the oldest alias, every entry is on one cycle.
   rows = rows.map(row => if row.0 == id(0) { (id(0), oldest) } else { row })
-  cyclic = timed("refuse a cycle", () => refusal(rows, aliases + [(id(-1), lowest)]))
+  cyclic = timed("refuse a cycle", time_limit, () => refusal(rows, aliases + [(id(-1), lowest)]))
   confirm(cyclic.starts_with("the parent links from"), cyclic)
 }
 
 fn check_speed<Id: Key + Ordered + Copy + Owned>(taxonomy: Taxonomy<Id>, id: fn(Int) -> Id) {
-  summarized = timed("summarize", () => taxonomy.summarize(_ => 1, add))
-  timed("build and question 100,000 skeletons", () => {
+  summarized = timed("summarize", time_limit, () => taxonomy.summarize(_ => 1, add))
+  timed("build and question 100,000 skeletons", time_limit, () => {
     for i in 1..=alias_count {
       (top, alias) = (id(1000 * i), id(-i))
       length = size - 1 - i
@@ -71,22 +56,27 @@ fn check_speed<Id: Key + Ordered + Copy + Owned>(taxonomy: Taxonomy<Id>, id: fn(
   })
 
   everything = List.filled_by(size, i => id(1000 * i))
-  whole = timed("choose every entry", () => summarized.skeleton(everything))
+  whole = timed("choose every entry", time_limit, () => summarized.skeleton(everything))
   confirm(whole.nodes() == everything, "whole skeleton")
 
-  ends = timed("drop all but two", () => whole.dropping_with(everything[1..size - 1], add))
+  ends =
+    timed("drop all but two", time_limit, () => whole.dropping_with(everything[1..size - 1], add))
   confirm(ends.nodes() == [id(0), everything[size - 1]], "members after a drop")
   confirm(ends.member(id(-1)).edge?.summary == size - 1, "summary after a drop")
-  rest = timed("drop one", () => whole.dropping_with([id(-1)], add))
+  rest = timed("drop one", time_limit, () => whole.dropping_with([id(-1)], add))
   confirm(rest.nodes() == everything[..size - 1], "members after dropping an alias")
-  timed("drop from a small skeleton 100,000 times", () => {
+  timed("drop from a small skeleton 100,000 times", time_limit, () => {
     for i in 1..=alias_count {
       confirm(ends.dropping([id(-i)]).members.size == 1, "small drop")
     }
   })
 
   strangers = List.filled_by(size, i => id(1000 * i + 1))
-  named = timed("name a million unknown ids", () => unknown_among(taxonomy, strangers + strangers))
+  named = timed(
+    "name a million unknown ids",
+    time_limit,
+    () => unknown_among(taxonomy, strangers + strangers),
+  )
   confirm(named == strangers, "unknown ids")
 }
 

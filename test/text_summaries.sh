@@ -3,16 +3,14 @@
 # user's project, since a program in this one would need `summarize` proved for Text too.
 . test/support/user.sh
 
-cp "$package/test/support/memory.stet" src/
+copy_helpers tests/combiners.stet test/support/checks.stet test/support/memory.stet
 release_prints '' <<'END'
 import local/ancestors { Forest }
+import ./checks { confirm }
+import ./combiners { end_to_end }
 import ./memory
 
 const megabyte_limit = 400
-
-data Mismatch { what: Text }
-
-fn end_to_end(upper: Text, lower: Text) -> Text { upper + lower }
 
 // A line of nodes, with short lines hanging from its last.
 fn broom(line_size: Size, twig_count: Size, twig_size: Size) -> List<Int?> {
@@ -25,12 +23,11 @@ fn broom(line_size: Size, twig_count: Size, twig_size: Size) -> List<Int?> {
 fn check(what: Str, parents: [Int?], bottom: Size, text_size: Size) {
   summarized = Forest(parents).summarize(node => "{node}", end_to_end)
   text = summarized.stretch(0, bottom) else ""
-  if text != List.filled_by(bottom, i => "{i + 1}").join("") or text.size != text_size {
-    fail Mismatch { what: "the stretch of {what}" }
-  }
+  expected = List.filled_by(bottom, i => "{i + 1}").join("")
+  confirm(text == expected and text.size == text_size, "the stretch of {what}")
 
   peak = memory.peak()
-  if peak >= megabyte_limit { fail Mismatch { what: "{peak} MB for {what}" } }
+  confirm(peak < megabyte_limit, "{peak} MB for {what}")
 }
 
 fn main() {

@@ -1,9 +1,10 @@
 import ancestors { Forest, UnknownNode }
 import random
+import ./combiners { add, alone, end_to_end, first_known, joined }
 import ./model
 import ./samples { Shape, two_trees }
 
-const line: List<Int?> = [none, 0, 1, 2, 3, 4]
+const line = samples.line(6)
 
 test "what hung from a dropped node hangs from the member above it" {
   skeleton = Forest(line).skeleton([0, 2, 3, 5])
@@ -94,13 +95,6 @@ test "so do drops from larger skeletons" (shape: Shape, size: u8, seed: Int) {
   check_drop(parents, chosen, dropped)
 }
 
-fn add(upper: Int, lower: Int) -> Int { upper + lower }
-fn end_to_end(upper: Text, lower: Text) -> Text { upper + lower }
-
-// With these two, a summary lists its edges by their lower ends.
-fn alone(node: Int) -> List<Int> { [node] }
-fn joined(upper: List<Int>, lower: List<Int>) -> List<Int> { upper + lower }
-
 test "summaries are joined, upper first" {
   skeleton = Forest(line).summarize(node => "{node}", end_to_end).skeleton([0, 2, 3, 5])
   smaller = skeleton.dropping_with([3, 2], end_to_end)
@@ -131,7 +125,7 @@ test "one drop can remove a tree, keep a fork and join edges" {
 test "a joined edge has each of its edges once, in order, however many there are" {
   length = each(1..=70)
   nodes = List.filled_by(length + 1, node => node)
-  parents = List<Int?>.filled_by(nodes.size, node => if node == 0 { none } else { node - 1 })
+  parents = samples.line(nodes.size)
   skeleton = Forest(parents).skeleton_with(nodes, (_, bottom) => alone(bottom))
   expect skeleton.dropping_with(nodes[1..length], joined).member(length).edge?.summary == nodes[1..]
 }
@@ -145,8 +139,6 @@ test "edges that leave the skeleton aren't joined, so their sum can't overflow" 
 fn if_three(node: Int) -> Int? {
   if node == 3 { node } else { none }
 }
-
-fn first_known(upper: Int?, lower: Int?) -> Int? { upper else lower }
 
 test "a joined summary may itself be optional" {
   skeleton = Forest(line).skeleton_with([0, 1, 2, 3], (_, bottom) => if_three(bottom))

@@ -10,6 +10,11 @@ import random
 //    6     7   8
 pub const two_trees: List<Int?> = [none, 0, 0, 1, 1, 2, 3, 5, 5, none, 9]
 
+// A single line of nodes, numbered from the top.
+pub fn line(size: Size) -> List<Int?> {
+  List<Int?>.filled_by(size, node => if node == 0 { none } else { node - 1 })
+}
+
 pub type Shape = bushy | stringy | line | star | binary | caterpillar | scattered
 
 // A forest of the given shape, whose nodes are numbered at random.

@@ -2,10 +2,9 @@
 import ancestors { NotInSkeleton, Taxonomy }
 import bytes
 import random
+import ./combiners { add }
 import ./samples { Shape }
 import ./taxa { Sample }
-
-fn add(upper: Int, lower: Int) -> Int { upper + lower }
 
 // This counts what a value shares with others too, since it would keep that alive.
 fn memory_of<Value: Owned>(value: Value) -> Int {

@@ -1,14 +1,8 @@
 import ancestors { Forest, NotAnAncestor, UnknownNode }
 import random
+import ./combiners { add, alone, first_known, joined }
 import ./model
 import ./samples { Shape, two_trees }
-
-fn add(upper: Int, lower: Int) -> Int { upper + lower }
-
-// With these two, a summary lists its edges by their lower ends, so it shows any edge that's lost,
-// repeated or out of order.
-fn alone(node: Int) -> List<Int> { [node] }
-fn joined(upper: List<Int>, lower: List<Int>) -> List<Int> { upper + lower }
 
 test "a stretch covers the edges below its top, in order" {
   summarized = Forest(two_trees).summarize(alone, joined)
@@ -43,8 +37,6 @@ test "the caller's own failure to find a value is passed on" {
     add,
   ) fails NoValue { node: 5 }
 }
-
-fn first_known(upper: Int?, lower: Int?) -> Int? { upper else lower }
 
 fn if_odd(node: Int) -> Int? {
   if node % 2 == 1 { node } else { none }
@@ -132,7 +124,7 @@ fn nesting(upper: Int, lower: Int) -> Int { max(upper, lower) + 1 }
 
 test "a long stretch is summarized in a few hops, and not an edge at a time" {
   bits = 12
-  parents = List<Int?>.filled_by(1 << bits, node => if node == 0 { none } else { node - 1 })
+  parents = samples.line(1 << bits)
   summarized = Forest(parents).summarize(_ => 0, nesting)
 
   // A shortcut nests two calls for each doubling of its length. After it, a climb takes at most two

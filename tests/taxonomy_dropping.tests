@@ -1,9 +1,8 @@
 import ancestors { NotInSkeleton, Taxonomy, TaxonomySkeleton }
 import random
+import ./combiners { add }
 import ./samples { Shape }
 import ./taxa { Sample, aliases, rows }
-
-fn add(upper: Int, lower: Int) -> Int { upper + lower }
 
 // The taxonomy has gone by the time that this returns.
 fn example() -> TaxonomySkeleton<Int, Int> {
@@ -69,7 +68,7 @@ test "the forks are those of the entries that are still chosen" {
 }
 
 // With this, a summary lists its edges by their lower ends.
-fn joined(upper: Text, lower: Text) -> Text { "{upper}/{lower}" }
+fn with_slash(upper: Text, lower: Text) -> Text { "{upper}/{lower}" }
 
 test "text ids and their aliases can be dropped, until they're refused" {
   taxonomy = Taxonomy<Text>(
@@ -78,10 +77,10 @@ test "text ids and their aliases can be dropped, until they're refused" {
   )
 
   skeleton = taxonomy.skeleton_with(["Felidae", "lion", "oak"], (top, bottom) => "{top}>{bottom}")
-  cats = skeleton.dropping_with(["oak"], joined)
+  cats = skeleton.dropping_with(["oak"], with_slash)
   expect cats.nodes() == ["cats", "lion"] and cats.member("lion").edge?.summary == "cats>lion"
 
-  lion = cats.dropping_with(["Felidae"], joined)
+  lion = cats.dropping_with(["Felidae"], with_slash)
   expect lion.nodes() == ["lion"] and lion.member("lion").edge is none
   expect lion.dropping(["Felidae", "", "cats", "oak"]) fails NotInSkeleton(refusal)
     and "{refusal}" == `"cats", "", "oak" aren't in this skeleton`
@@ -97,13 +96,13 @@ fn check_drop<Id: Key + Ordered + Copy + Owned + Shown>(sample: Sample<Id>, seed
   taxonomy = Taxonomy(sample.rows, sample.aliases)
   expect taxonomy.skeleton(ids).dropping(dropped).members == taxonomy.skeleton(ids[count..]).members
 
-  summarized = taxonomy.summarize(id => "{id}", joined)
+  summarized = taxonomy.summarize(id => "{id}", with_slash)
   var in_turn = summarized.skeleton(ids)
-  at_once = in_turn.dropping_with(dropped + ids[..count], joined)
+  at_once = in_turn.dropping_with(dropped + ids[..count], with_slash)
   expect at_once.members == summarized.skeleton(ids[count..]).members
 
   rng.shuffle(edit dropped)
-  for id in dropped { in_turn = in_turn.dropping_with([id], joined) }
+  for id in dropped { in_turn = in_turn.dropping_with([id], with_slash) }
   expect in_turn.members == at_once.members
 }
 

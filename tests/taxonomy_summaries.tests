@@ -1,14 +1,9 @@
 import ancestors { NotAnAncestor, Taxonomy, UnknownIds }
 import random
+import ./combiners { add, alone, joined }
 import ./model
 import ./samples { Shape }
 import ./taxa { aliases, rows }
-
-fn add(upper: Int, lower: Int) -> Int { upper + lower }
-
-// With these two, a summary lists its edges by their lower ends.
-fn alone(id: Text) -> List<Text> { [id] }
-fn joined(upper: List<Text>, lower: List<Text>) -> List<Text> { upper + lower }
 
 test "a skeleton's members and sums are in ids, whatever order the lists were in" {
   taxonomy = if each(false, true) {

@@ -1,8 +1,7 @@
 // Which ids a taxonomy's refusal names, wherever they're passed.
 import ancestors { Taxonomy, UnknownIds }
+import ./combiners { add }
 import ./taxa { aliases, rows }
-
-fn add(upper: Int, lower: Int) -> Int { upper + lower }
 
 // The unknown ones are also node numbers, which mustn't pass for ids.
 const unknown: List<Int> = [8, 2, 0]

@@ -1,10 +1,9 @@
 // Which node a refusal names, wherever it's passed. The other nodes are drawn from both trees.
 import ancestors { Forest, UnknownNode }
+import ./combiners { add }
 import ./samples { two_trees }
 
 type Node = Int where 0 <= it < two_trees.size
-
-fn add(upper: Int, lower: Int) -> Int { upper + lower }
 
 fn expect_names<Answer: Owned>(unknown: Int, question: fn() -> Answer fails UnknownNode) {
   expect question() fails UnknownNode { node } and node == unknown

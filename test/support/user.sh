@@ -10,6 +10,11 @@ quietly() {
   "$@" > "$scratch/log" 2>&1 || { cat "$scratch/log"; exit 1; }
 }
 
+# Copies some of the package's test helpers into the project, for its program to import.
+copy_helpers() {
+  for helper in "$@"; do cp "$package/$helper" src/; done
+}
+
 # Releases the program on standard input, and checks that it prints the given text.
 release_prints() {
   cat > src/main.stet
