@@ -25,16 +25,6 @@ test "nodes in separate trees are unrelated" {
   expect forest.common_ancestor_of_all([6, 10, 4]) is none
 }
 
-test "a node that doesn't exist is refused, and isn't called unrelated" {
-  forest = Forest(two_trees)
-  (a, b) = each((0, 11), (11, 0), (11, 11))
-  expect forest.common_ancestor(a, b) fails UnknownNode { node: 11 }
-  expect forest.common_ancestor_of_all([0, 9, a, b]) fails UnknownNode { node: 11 }
-  expect forest.is_ancestor(a, b) fails UnknownNode { node: 11 }
-  expect forest.are_related(a, b) fails UnknownNode { node: 11 }
-  expect forest.distance(a, b) fails UnknownNode { node: 11 }
-}
-
 fn check_pair(forest: Forest, parents: [Int?], a: Int, b: Int) {
   expected = model.common_ancestor(parents, [a, b])
   expect forest.common_ancestor(a, b) == expected

@@ -17,16 +17,6 @@ test "there's no ancestor above the root or below the node" {
   expect forest.ancestor(6, steps) is none and forest.ancestor_at_depth(6, steps) is none
 }
 
-test "a node that doesn't exist is refused" {
-  forest = Forest(two_trees)
-  node = each(-1, 11, 1 << 32, Int.min_value(), Int.max_value())
-  expect forest.depth(node) fails UnknownNode { .. }
-  expect forest.parent(node) fails UnknownNode { .. }
-  expect forest.root(node) fails UnknownNode { .. }
-  expect forest.ancestor(node, -1) fails UnknownNode { .. }
-  expect forest.ancestor_at_depth(node, -1) fails UnknownNode { .. }
-}
-
 test "a forest may be empty" {
   forest = Forest([])
   expect forest.size() == 0

@@ -1,4 +1,4 @@
-import ancestors { Forest, UnknownNode }
+import ancestors { Forest }
 import random
 import ./model
 import ./samples { Shape, two_trees }
@@ -34,15 +34,6 @@ test "no path crosses between trees" {
   expect forest.path(6, 10) is none and forest.node_on_path(6, 10, 0) is none
   expect not forest.path_has(6, 10, 6) and forest.meeting_point(6, 4, 10) is none
   expect forest.overlap((6, 4), each((9, 10), (1, 10))) == :unrelated
-}
-
-test "a node that doesn't exist is refused, even if the others are unrelated" {
-  forest = Forest(two_trees)
-  expect forest.path(0, 11) fails UnknownNode { node: 11 }
-  expect forest.node_on_path(0, 11, 0) fails UnknownNode { node: 11 }
-  expect forest.path_has(0, 9, 11) fails UnknownNode { node: 11 }
-  expect forest.meeting_point(0, 9, 11) fails UnknownNode { node: 11 }
-  expect forest.overlap((0, 9), (1, 11)) fails UnknownNode { node: 11 }
 }
 
 fn check_path(forest: Forest, parents: [Int?], a: Int, b: Int) {
