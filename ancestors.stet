@@ -3,7 +3,7 @@
 
 pub module
 
-part src/meaning, src/paths, src/skeleton, src/members, src/summaries, src/dropping
+part src/meaning, src/paths, src/skeleton, src/members, src/summaries, src/shortcuts, src/dropping
 part src/taxonomy, src/taxonomy_meaning, src/taxonomy_skeleton, src/taxonomy_summaries
 part src/taxonomy_dropping
 part src/forest_lemmas, src/paths_lemmas, src/skeleton_lemmas, src/summaries_lemmas

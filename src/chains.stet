@@ -68,6 +68,13 @@ pub fn Chains.can_come_next(self, link: Int?) -> Bool {
   0 <= parent < @slots.size and @common_ancestor(parent, @slots.size - 1) == parent
 }
 
+// The first position of each one's chain.
+pub fn Chains.tops(self) -> List<Int> {
+  claim result.size == @size() and every top in result { top >= 0 }
+
+  @slots.map(slot => Int(slot.top))
+}
+
 pub fn Chains.depth(self, at: Int) -> Int {
   claim result == @depth_of(at)
 
@@ -158,51 +165,6 @@ pub fn Chains.with_forks(self, chosen: [Int]) -> List<Int> {
   }
 
   kept
-}
-
-// Gives each position a run of its own chain that ends there, and returns where each run starts.
-//
-// A chain's last position has the whole chain. Apart from its own last position, a run is made of
-// at most two shorter runs, which split the nodes that hang from it evenly. So a position is in
-// O(log n) runs, and the more hangs from it, the fewer runs lie between it and the chain's top.
-// That lets a climb cross all of its chains in O(log n) runs, and not that many for each.
-pub fn Chains.run_starts(self) -> List<Int> {
-  claim never panics
-  claim terminates
-  claim result.size == @size()
-
-  sizes = @subtree_sizes()
-  var starts = @slots.map(slot => Int(slot.top))
-  for at in reverse 0..@size() {
-    invariant starts.size == @size() and every start in starts { start >= 0 }
-
-    start = starts[at]
-    if start >= at { continue }
-
-    half = (sizes[start] + sizes[at]) / 2
-    middle = start + sizes[start + 1..at].partition_point(size => size > half)
-    starts[middle] = start
-    if middle < at - 1 { starts[at - 1] = middle + 1 }
-  }
-
-  starts
-}
-
-// The number of positions at or below each one.
-fn Chains.subtree_sizes(self) -> List<Int> {
-  claim result.size == @size() and every size in result { 0 < size <= @size() }
-
-  var sizes = List.filled(@size(), 1)
-  for at in reverse 0..@size() {
-    invariant sizes.size == @size() and every top, size in sizes { 0 < size <= @size() - top }
-
-    // A subtree is one run of positions, which ends where its last child's does.
-    if @ancestor(at, 1) is some(parent) {
-      sizes[parent] = max(sizes[parent], at + sizes[at] - parent)
-    }
-  }
-
-  sizes
 }
 
 // The claims above are written in these terms, which follow one parent link at a time.

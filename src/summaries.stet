@@ -1,5 +1,5 @@
 // Summaries of the caller's own values along a stretch, which is the path from a node down to one
-// of its descendants.
+// of its descendants. They're put together from the hops in src/shortcuts.stet.
 
 part of ancestors
 
@@ -7,11 +7,6 @@ part of ancestors
 pub type SummarizedForest<Summary: Owned + Copy> {
   pub readonly forest: Forest,
   hops: Hops<Summary>,
-}
-
-type Hops<Summary: Owned + Copy> {
-  combiner: Combiner<Summary>,
-  ways_up: List<WaysUp<Summary>?>,  // By position. A root has none.
 }
 
 // A caller's `combine` may panic, as a sum does if it overflows. A claim can ask whether a method
@@ -23,11 +18,6 @@ fn Combiner.join(self, upper: Summary, lower: Summary) -> Summary {
 
   @combine(upper, lower)
 }
-
-// A climb leaves a node either by its own edge or by its one shortcut, which spans the edges above
-// its run (see `Chains.run_starts`). A run never leaves its chain, so no branch repeats its trunk.
-type WaysUp<Summary: Owned + Copy> { edge: Hop<Summary>, shortcut: Hop<Summary> }
-type Hop<Summary: Owned + Copy> { top: u32, summary: Summary }
 
 // A stretch was asked for between two nodes, but the first isn't at or above the second.
 pub data NotAnAncestor<Node: Owned = Int> { top: Node, bottom: Node }
@@ -63,7 +53,7 @@ pub fn Forest.summarize<Summary: Owned + Copy, E>(
 
   var hops = Hops<Summary> { combiner: Combiner { combine }, ways_up: [] }
   hops.ways_up.reserve_exact(@size())
-  starts = @chains.run_starts()
+  starts = span_starts(@chains)
   for at, node in @nodes {
     invariant hops.ways_up.size == at and hops.are_true(self)
     invariant every done in 0..at {
@@ -83,21 +73,6 @@ pub fn Forest.summarize<Summary: Owned + Copy, E>(
   }
 
   SummarizedForest { forest: self, hops }
-}
-
-// Joins an edge to the shortcuts for the rest of its run, of which there are at most two.
-fn Hops.shortcut_from(self, edge: Hop<Summary>, start: Int) -> Hop<Summary> {
-  claim @is_shortcut_from(edge, result)
-
-  if edge.top < start { return edge }
-
-  near = @ways_up[edge.top]?.shortcut else return edge
-  if near.top >= start and @ways_up[near.top] is some(WaysUp { shortcut: far, .. }) {
-    above = @combiner.join(far.summary, near.summary)
-    return Hop { top: far.top, summary: @combiner.join(above, edge.summary) }
-  }
-
-  Hop { top: near.top, summary: @combiner.join(near.summary, edge.summary) }
 }
 
 // Combines the values of the edges from `top` down to `bottom`, in that order. Returns none if
@@ -160,10 +135,4 @@ fn SummarizedForest.summary_between(self, top: Int, bottom: Int) -> Summary {
   }
 
   summary
-}
-
-// The longer way up from a position that doesn't pass `limit`, which is one of its ancestors.
-fn Hops.longest(self, at: Int, limit: Int) -> read Hop<Summary> {
-  ways = @ways_up[at] else panic("a node that's below another isn't a root")
-  if ways.shortcut.top >= limit { ways.shortcut } else { ways.edge }
 }

@@ -117,46 +117,3 @@ test "a skeleton of dozens of nodes has the right summaries" {
   var rng = random.new(2)
   check_summaries(parents, samples.pick(edit rng, parents, 60))
 }
-
-// This isn't associative, on purpose. It measures how deeply the calls of `combine` are nested,
-// which grows by one with each hop of a climb.
-fn nesting(upper: Int, lower: Int) -> Int { max(upper, lower) + 1 }
-
-test "a long stretch is summarized in a few hops, and not an edge at a time" {
-  bits = 12
-  parents = samples.line(1 << bits)
-  summarized = Forest(parents).summarize(_ => 0, nesting)
-
-  // A shortcut nests two calls for each doubling of its length. After it, a climb takes at most two
-  // hops for each halving.
-  limit = 4 * bits
-  last = parents.size - 1
-  for node in 1..last {
-    expect summarized.stretch(0, node) is some(levels) and levels <= limit
-    expect summarized.stretch(node, last) is some(levels) and levels <= limit
-  }
-}
-
-// Each line is a third as long as the one before, and hangs from just above its middle. So each is
-// a side branch, and a climb from the last has a long way to go in every line.
-fn staircase(line_count: Int) -> List<Int?> {
-  var parents = List<Int?>(), hook: Int? = none
-  for step in reverse 0..line_count {
-    (start, size) = (parents.size, 3.pow(step))
-    for i in 0..size {
-      parents.push(if i == 0 { hook } else { start + i - 1 })
-    }
-
-    hook = start + max(size / 2 - step, 0)
-  }
-
-  parents
-}
-
-test "a stretch across many branches takes O(log n) hops in all, and not that many for each" {
-  (parents, bits) = (staircase(10), 15)
-  summarized = Forest(parents).summarize(_ => 0, nesting)
-  for node in 1..parents.size {
-    expect summarized.stretch(0, node) is some(levels) and levels <= 2 * bits
-  }
-}
