@@ -10,7 +10,8 @@ part src/forest_lemmas, src/paths_lemmas, src/skeleton_lemmas, src/summaries_lem
 part src/dropping_lemmas, src/taxonomy_lemmas
 
 import ./src/chains { Chains }
-import ./src/directory { Directory, label, labels }
+import ./src/directory { Directory }
+import ./src/labels { label, labels }
 import ./src/order
 import ./src/source { Source }
 
@@ -162,7 +163,7 @@ pub fn Forest.common_ancestor_of_all(self, nodes: [Int]) -> Int? fails UnknownNo
     }
   }
 
-  // A subtree is one run of positions, so if it holds the first and the last, it holds them all.
+  // A subtree is one block of positions, so if it holds the first and the last, it holds them all.
   positions = nodes.map(node => @position(node))
   (first, last) = (try positions.min(), try positions.max())
   proof outermost_are_enough(self, nodes, @nodes[first], @nodes[last])

@@ -1,9 +1,10 @@
 // The index itself: a forest that's cut into chains (a heavy path decomposition).
 //
-// A node is known here by its position in a depth-first order. A chain is a run of positions in
-// which each is the parent of the next, so moving up a chain is a subtraction. If each node's
-// largest child comes first, then leaving a chain at least doubles the size of the subtree, so no
-// climb leaves more than log2(size) chains.
+// A node is known here by its position in a depth-first order. Each subtree is one *block* of
+// consecutive positions. A *chain* is some consecutive positions in which each is the parent of the
+// next, so moving up a chain is a subtraction. If each node's largest child comes first, then
+// leaving a chain at least doubles the size of the subtree, so no climb leaves more than log2(size)
+// chains.
 
 part chains_lemmas
 
@@ -45,7 +46,7 @@ pub fn Chains.push(edit self, link: Int?) {
       parent_in(@slots, other) is some(inner) and inner >= parent
     }
   } by {
-    subtree_is_a_run(self, link else 0, @size() - 1)
+    subtree_is_a_block(self, link else 0, @size() - 1)
   }
 
   proof depth_is_stored(self, link else 0)

@@ -74,7 +74,7 @@ pub proof fn between_is_below(chains: Chains, top: Int, at: Int, bottom: Int) {
   }
 }
 
-proof fn subtree_is_a_run(chains: Chains, top: Int, bottom: Int) {
+proof fn subtree_is_a_block(chains: Chains, top: Int, bottom: Int) {
   require chains.fork_of(top, bottom) == top, top <= bottom
 
   claim every at in top + 1..=bottom {
@@ -84,7 +84,7 @@ proof fn subtree_is_a_run(chains: Chains, top: Int, bottom: Int) {
   }
 }
 
-pub proof fn run_is_a_subtree(chains: Chains, top: Int, bottom: Int) {
+pub proof fn block_is_a_subtree(chains: Chains, top: Int, bottom: Int) {
   require top <= bottom
   require every at in top + 1..=bottom { chains.parent(at) is some(parent) and parent >= top }
 
@@ -92,7 +92,7 @@ pub proof fn run_is_a_subtree(chains: Chains, top: Int, bottom: Int) {
   claim chains.is_above(top, bottom)
 
   if top < bottom and chains.parent(bottom) is some(parent) {
-    run_is_a_subtree(chains, top, parent)
+    block_is_a_subtree(chains, top, parent)
   }
 }
 

@@ -104,8 +104,3 @@ pub fn Directory.current(self, id: Id) -> Id? { @ids[try @find(id)] }
 
 // The node for an id that's known to be here.
 pub fn Directory.node(self, id: Id) -> Int { @nodes[id] }
-
-// Shows an id as a list would, so text is quoted, and can be seen even if it's empty.
-pub fn label<Id: Shown + Copy>(id: Id) -> Text { labels([id]) }
-
-pub fn labels<Id: Shown>(ids: [Id]) -> Text { "{ids}".trim_prefix("[").trim_suffix("]") }

@@ -154,10 +154,10 @@ fn Skeleton.way_down(self, top: Int, bottom: Int) -> List<Int> {
 }
 
 // The summary of some edges in a row, which start `top` steps along a way.
-type Run<Summary: Owned> { top: Int, summary: Summary }
+type Piece<Summary: Owned> { top: Int, summary: Summary }
 
-// Joins the summaries along a way down. Runs of the same length are joined first, since adding one
-// edge at a time would take quadratic time for a summary that grows, such as text.
+// Joins the summaries along a way down. Pieces of the same length are joined first, since adding
+// one edge at a time would take quadratic time for a summary that grows, such as text.
 fn Combiner.join_edges<Summary, Node: Owned + Equal>(
   self,
   members: [Member<Summary, Node>],
@@ -167,27 +167,30 @@ fn Combiner.join_edges<Summary, Node: Owned + Equal>(
 
   claim if is_way { @covers(members, result, way[0], way[way.size - 1]) }
 
-  var runs = List<Run<Summary>>()
+  var pieces = List<Piece<Summary>>()
   for bottom in 1..way.size {
-    invariant if is_way { @are_runs_to(runs, bottom - 1, members, way) }
-    invariant if is_way and bottom == way.size { runs.size == 1 }
+    invariant if is_way { @are_pieces_to(pieces, bottom - 1, members, way) }
+    invariant if is_way and bottom == way.size { pieces.size == 1 }
 
     edge = members[way[bottom]].edge else panic("a member that's below another has an edge")
     var top = bottom - 1, summary = edge.summary
-    while runs.last() is some(upper)
+    while pieces.last() is some(upper)
         and (bottom == way.size - 1 or top - upper.top == bottom - top) {
-      invariant if is_way { 0 <= top < bottom and @are_runs_to(runs, top, members, way) }
+      invariant if is_way {
+        0 <= top < bottom and @are_pieces_to(pieces, top, members, way)
+      }
+
       invariant if is_way { @covers(members, summary, way[top], way[bottom]) }
 
       spec lower = summary
       summary = @join(upper.summary, summary)
-      proof runs_join(self, members, way, upper.summary, lower, summary, upper.top, top, bottom)
+      proof pieces_join(self, members, way, upper.summary, lower, summary, upper.top, top, bottom)
       top = upper.top
-      _ = runs.pop()
+      _ = pieces.pop()
     }
 
-    runs.push(Run { top, summary })
+    pieces.push(Piece { top, summary })
   }
 
-  (runs.pop() else panic("a way has an edge")).summary
+  (pieces.pop() else panic("a way has an edge")).summary
 }

@@ -134,21 +134,22 @@ proof fn edge_leads_to_top<Summary: Owned>(
   }
 }
 
-// Whether some runs follow one another from the start of a way, and end after `end` steps.
-spec fn Combiner.are_runs_to<Summary, Node: Owned + Equal>(
+// Whether some pieces follow one another from the start of a way, and end after `end` steps.
+spec fn Combiner.are_pieces_to<Summary, Node: Owned + Equal>(
   self,
-  runs: [Run<Summary>],
+  pieces: [Piece<Summary>],
   end: Int,
   members: [Member<Summary, Node>],
   way: [Int],
 ) -> Bool {
-  (runs.first()?.top else end) == 0 and every i, run in runs {
-    bottom = runs.get(i + 1)?.top else end
-    0 <= run.top < bottom < way.size and @covers(members, run.summary, way[run.top], way[bottom])
+  (pieces.first()?.top else end) == 0 and every i, piece in pieces {
+    bottom = pieces.get(i + 1)?.top else end
+    0 <= piece.top < bottom < way.size
+      and @covers(members, piece.summary, way[piece.top], way[bottom])
   }
 }
 
-proof fn runs_join<Summary: Owned + Copy, Node: Owned + Equal>(
+proof fn pieces_join<Summary: Owned + Copy, Node: Owned + Equal>(
   combiner: Combiner<Summary>,
   members: [Member<Summary, Node>],
   way: [Int],

@@ -31,7 +31,7 @@ proof fn parent_is_above_previous(parents: [Int?], nodes: [u32], positions: [u32
 
   if parents[nodes[at]] is some(parent) {
     spec top = Int(positions[parent])
-    chains.run_is_a_subtree(index, top, at - 1)
+    chains.block_is_a_subtree(index, top, at - 1)
   }
 }
 

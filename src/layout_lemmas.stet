@@ -1,5 +1,5 @@
-// Why the order is depth first, and has each node once. Each subtree gets a run of positions that's
-// inside its parent's, and apart from its siblings'.
+// Why the order is depth first, and has each node once. Each subtree gets a block of positions
+// that's inside its parent's, and apart from its siblings'.
 
 part of order
 
@@ -22,7 +22,7 @@ spec fn is_placed(
   }
 }
 
-// A parent takes the first position of its own run.
+// A parent takes the first position of its own block.
 spec fn first_offset(parent: Int?) -> Int { Int(parent is not none) }
 
 spec fn are_offsets(parents: [Int?], subtrees: [Subtree], offsets: [u32]) -> Bool {
@@ -124,7 +124,7 @@ spec fn places_for(parents: [Int?], subtrees: [Subtree], offsets: [u32]) -> [Int
   range_list(0, parents.size).map(node => place_of(parents, subtrees, offsets, node))
 }
 
-proof fn run_is_in_range(parents: [Int?], subtrees: [Subtree], offsets: [u32], node: Int) {
+proof fn block_is_in_range(parents: [Int?], subtrees: [Subtree], offsets: [u32], node: Int) {
   require has_known_links(parents),
     are_offsets(parents, subtrees, offsets),
     0 <= node < parents.size
@@ -132,7 +132,7 @@ proof fn run_is_in_range(parents: [Int?], subtrees: [Subtree], offsets: [u32], n
   decreases max_nodes - size_of(subtrees, node)
   claim place_of(parents, subtrees, offsets, node) + size_of(subtrees, node) <= subtrees.size
 
-  if parents[node] is some(parent) { run_is_in_range(parents, subtrees, offsets, parent) }
+  if parents[node] is some(parent) { block_is_in_range(parents, subtrees, offsets, parent) }
 }
 
 spec fn are_sums_of_offsets(parents: [Int?], offsets: [u32], places: [Int]) -> Bool {
@@ -152,8 +152,8 @@ spec fn links_within(parents: [Int?], places: [Int], top: Int, node: Int) -> Boo
   top_place <= parent_place < place
 }
 
-// Any other node in a node's run has its parent there too.
-proof fn run_is_closed(
+// Any other node in a node's block has its parent there too.
+proof fn block_is_closed(
   parents: [Int?],
   subtrees: [Subtree],
   offsets: [u32],
@@ -171,13 +171,13 @@ proof fn run_is_closed(
   }
 
   if parents[node] is some(parent) {
-    run_is_closed(parents, subtrees, offsets, places, parent, top)
+    block_is_closed(parents, subtrees, offsets, places, parent, top)
   }
 
   if parents[top] is some(above) {
-    run_is_closed(parents, subtrees, offsets, places, above, node)
+    block_is_closed(parents, subtrees, offsets, places, above, node)
     if parents[node] is some(parent) {
-      run_is_closed(parents, subtrees, offsets, places, above, parent)
+      block_is_closed(parents, subtrees, offsets, places, above, parent)
     }
   }
 }
@@ -213,7 +213,7 @@ proof fn places_are_depth_first(
   claim places.all_distinct(place => place) and are_depth_first_places(parents, places)
 
   prove every node in 0..parents.size { places[node] < parents.size } by {
-    run_is_in_range(parents, subtrees, offsets, node)
+    block_is_in_range(parents, subtrees, offsets, node)
   }
 
   prove every top in 0..parents.size {
@@ -223,7 +223,7 @@ proof fn places_are_depth_first(
       }
     }
   } by {
-    run_is_closed(parents, subtrees, offsets, places, top, node)
+    block_is_closed(parents, subtrees, offsets, places, top, node)
   }
 }
 

@@ -67,7 +67,7 @@ fn subtree_sizes(index: Chains) -> List<Int> {
     invariant sizes.size == index.size()
     invariant every top, size in sizes { 0 < size <= index.size() - top }
 
-    // A subtree is one range of positions, which ends where its last child's does.
+    // A subtree is one block of positions, which ends where its last child's does.
     if index.ancestor(at, 1) is some(parent) {
       sizes[parent] = max(sizes[parent], at + sizes[at] - parent)
     }

@@ -152,7 +152,7 @@ pub fn Skeleton.common_ancestor(self, a: Int, b: Int) -> Int? fails UnknownNode 
   claim succeeds == (@has(a) and @has(b))
   claim if succeeds { result == @original.fork_of(a, b) }
 
-  (try @join(a, b)).top
+  (try @climb_to_fork(a, b)).top
 }
 
 // Whether `ancestor` is at or above `node`, as it is in the forest.
@@ -172,13 +172,13 @@ pub fn Skeleton.distance(self, a: Int, b: Int) -> Int? fails UnknownNode {
   claim succeeds == (@has(a) and @has(b))
   claim if succeeds { result == @original.distance_of(a, b) }
 
-  (try @join(a, b)).distance
+  (try @climb_to_fork(a, b)).distance
 }
 
 type Junction { top: Int, distance: Int }
 
 // Moves the lower of two members up an edge at a time, until they meet or run out of edges.
-fn Skeleton.join(self, a: Int, b: Int) -> Junction? fails UnknownNode {
+fn Skeleton.climb_to_fork(self, a: Int, b: Int) -> Junction? fails UnknownNode {
   spec forest = @original
 
   claim succeeds == (@has(a) and @has(b))

@@ -9,7 +9,8 @@
 part source_meaning, source_lemmas, reorder_lemmas
 
 import ../ancestors { Forest }
-import ./directory { Directory, label }
+import ./directory { Directory }
+import ./labels { label }
 import ./order
 
 // If several of these apply, the first is reported, for the lowest id that has it.
