@@ -1,4 +1,10 @@
 // Laws that take several calls, made as a user would make them.
+//
+// Generic code is only proved for the types that it's given here and in src/instances.stet. These
+// laws use both Int and Text ids, so keep their types if you reword them.
+
+part src/instances
+
 import ./ancestors { Forest, Skeleton, SummarizedForest, Taxonomy, TaxonomySkeleton }
 import ./src/order
 import ./src/source { Source }
@@ -14,32 +20,6 @@ pub fn skeleton_agrees_with_forest(forest: Forest, chosen: [Int], a: Int, b: Int
   skeleton.common_ancestor(a, b) == forest.common_ancestor(a, b)
     and skeleton.is_ancestor(a, b) == forest.is_ancestor(a, b)
     and skeleton.distance(a, b) == forest.distance(a, b)
-}
-
-// With a closure that always returns, `skeleton_with` only refuses a node that doesn't exist.
-pub fn skeleton_with_returns(forest: Forest, chosen: [Int]) -> Skeleton<Int> {
-  claim never panics
-  claim terminates
-  claim succeeds == every node in chosen { forest.has(node) }
-
-  forest.skeleton_with(chosen, (top, bottom) => min(top, bottom))
-}
-
-fn least(upper: u32, lower: u32) -> u32 { min(upper, lower) }
-
-// With a `combine` that always returns, so do `summarize` and the questions that follow it.
-pub fn stretch_returns(forest: Forest, top: Int, bottom: Int) -> u32? {
-  claim never panics
-  claim terminates
-
-  forest.summarize(node => u32.wrap(node), least).stretch(top, bottom)
-}
-
-pub fn summarized_skeleton_returns(forest: Forest, chosen: [Int]) -> Skeleton<u32> {
-  claim never panics
-  claim terminates
-
-  forest.summarize(node => u32.wrap(node), least).skeleton(chosen)
 }
 
 // A drop gives just the skeleton that the forest would, for what's still chosen.
@@ -103,16 +83,7 @@ pub fn dropping_keeps_summaries(
   skeleton.dropping_with(dropped, combine)
 }
 
-// With a `combine` that always returns, so does `dropping_with`.
-pub fn dropping_with_returns(skeleton: Skeleton<u32>, dropped: [Int]) -> Skeleton<u32> {
-  claim never panics
-  claim terminates
-
-  skeleton.dropping_with(dropped, least)
-}
-
 // An alias has its target's entry, and a row's entry is under the one that its parent stands for.
-// Text ids are used here, and numbers elsewhere, so that the taxonomy is proved for both.
 pub fn taxonomy_keeps_its_lists(rows: [(Text, Text?)], aliases: [(Text, Text)]) -> Bool {
   claim never panics
   claim terminates
@@ -127,16 +98,6 @@ pub fn taxonomy_keeps_its_lists(rows: [(Text, Text?)], aliases: [(Text, Text)]) 
       taxonomy.current_id(id) == id
         and taxonomy.parent(id) == if above == id { none } else { above }
     })
-}
-
-pub type Name = Text where 1 <= it.size <= 320
-
-// A program that says `must not panic` has to prove this for its own ids, which may have a check.
-pub fn checked_taxonomy_returns(rows: [(Name, Name?)], aliases: [(Name, Name)]) -> Taxonomy<Name> {
-  claim never panics
-  claim terminates
-
-  Taxonomy(rows, aliases)
 }
 
 // Ancestry and distances in a taxonomy's skeleton match the taxonomy.
@@ -156,46 +117,6 @@ pub fn skeleton_agrees_with_taxonomy(
     and skeleton.common_ancestor(a, b) == taxonomy.common_ancestor(a, b)
     and skeleton.is_ancestor(a, b) == taxonomy.is_ancestor(a, b)
     and skeleton.distance(a, b) == taxonomy.distance(a, b)
-}
-
-// With a closure that always returns, a taxonomy's `skeleton_with` only refuses an unknown id.
-pub fn taxonomy_skeleton_with_returns(
-  taxonomy: Taxonomy<Int>,
-  chosen: [Int],
-) -> TaxonomySkeleton<Int, Int> {
-  claim never panics
-  claim terminates
-  claim succeeds == taxonomy.has_all(chosen)
-
-  taxonomy.skeleton_with(chosen, (top, bottom) => min(top, bottom))
-}
-
-// With a `combine` that always returns, so do a taxonomy's `summarize` and the questions after it.
-pub fn taxonomy_stretch_returns(taxonomy: Taxonomy<Int>, top: Int, bottom: Int) -> u32? {
-  claim never panics
-  claim terminates
-
-  taxonomy.summarize(id => u32.wrap(id), least).stretch(top, bottom)
-}
-
-pub fn summarized_taxonomy_skeleton_returns(
-  taxonomy: Taxonomy<Int>,
-  chosen: [Int],
-) -> TaxonomySkeleton<Int, u32> {
-  claim never panics
-  claim terminates
-
-  taxonomy.summarize(id => u32.wrap(id), least).skeleton(chosen)
-}
-
-pub fn taxonomy_dropping_with_returns(
-  skeleton: TaxonomySkeleton<Int, u32>,
-  dropped: [Int],
-) -> TaxonomySkeleton<Int, u32> {
-  claim never panics
-  claim terminates
-
-  skeleton.dropping_with(dropped, least)
 }
 
 // An alias gives just the answers that its entry does.

@@ -135,7 +135,7 @@ pub fn Chains.common_ancestor(self, a: Int, b: Int) -> Int? {
 // each. It's enough to look at neighbors, since any pair's common ancestor is also that of two
 // neighbors between them.
 pub fn Chains.with_forks(self, chosen: [Int]) -> List<Int> {
-  // Its caller is generic, so a `proved require` would be proved again in each user's project.
+  // A `proved require` on a `pub` function would be proved again in each user's release.
   require chosen.is_sorted()
 
   claim is_increasing(result) and result.size <= max(2 * chosen.size - 1, 0)

@@ -1,5 +1,5 @@
-// What rows and aliases mean, worked out by hand from the ticket's words. Like the other model,
-// this calls nothing in the package.
+// What rows and aliases mean, worked out by hand from the rules in README.md. Like the other
+// model, this calls nothing in the package.
 
 pub type Fault<Id: Owned> =
   | alias_has_row(Id)
