@@ -20,29 +20,27 @@ pub fn Skeleton.dropping(self, dropped: [Int]) -> Skeleton<()> fails UnknownNode
 
   chosen = @still_chosen(dropped)
   kept = @with_forks(chosen)
-  spec picked = forest.ranks(chosen)
-  spec positions = forest.ranks(kept)
-  proof neighbors_give_all_forks(forest, chosen, kept)
+  proof forks_come_first(forest, chosen, kept)
 
   var draft = Draft(kept.size)
   is_chosen = Set.of(chosen)
   for i, node in kept {
     invariant draft.members.size == i and every j in 0..i { draft.members[j].node == kept[j] }
-    invariant every j in 0..i { forest.is_member_for(draft.members[j], picked, positions, j) }
+    invariant every j in 0..i { forest.is_member_in_nodes(draft.members[j], chosen, kept, j) }
 
     above = if i == 0 { none } else { @common_ancestor(kept[i - 1], node) }
-    proof fork_is_earlier(forest, kept, i)
     prove if above is some(parent) { draft.indexes.has(parent) }
     hook = above.map(parent => {
       length = @distance(parent, node) else panic("a node is related to its ancestor")
       Hook { parent_index: draft.indexes[parent], length }
     })
 
+    prove if hook is some(up) { draft.members.get(up.parent_index)?.node == above }
     draft.add(node, is_chosen.has(node), hook)
-    proof member_in_positions(forest, draft.members[i], chosen, kept, i)
+    prove forest.is_member_in_nodes(draft.members[i], chosen, kept, i)
   }
 
-  proof members_form_skeleton(forest, draft.members, chosen, picked, positions)
+  proof nodes_form_skeleton(forest, draft.members, chosen, kept)
   Draft { members, indexes } = take draft
   Skeleton { members, indexes, original: @original }
 }

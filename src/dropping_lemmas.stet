@@ -68,24 +68,6 @@ proof fn neighbors_give_all_forks(forest: Forest, chosen: [Int], kept: [Int]) {
   }
 }
 
-// Restates what a drop knows of a member, which is in nodes, for positions.
-proof fn member_in_positions(
-  forest: Forest,
-  member: Member<()>,
-  chosen: [Int],
-  kept: [Int],
-  i: Int,
-) {
-  require forest.is_in_order(chosen), forest.is_in_order(kept), 0 <= i < kept.size
-  require member.node == kept[i], member.is_chosen == chosen.has(kept[i])
-  require member.edge?.parent == if i == 0 { none } else { forest.fork_of(kept[i - 1], kept[i]) }
-  require if member.edge is some(edge) {
-    edge.length == forest.depth_of(kept[i]) - forest.depth_of(edge.parent)
-  }
-
-  claim forest.is_member_for(member, forest.ranks(chosen), forest.ranks(kept), i)
-}
-
 proof fn fork_is_earlier(forest: Forest, kept: [Int], i: Int) {
   spec positions = forest.ranks(kept)
 
@@ -95,6 +77,71 @@ proof fn fork_is_earlier(forest: Forest, kept: [Int], i: Int) {
   claim if i > 0 and forest.fork_of(kept[i - 1], kept[i]) is some(fork) {
     kept[..i].has(fork) and forest.fork_of(fork, kept[i]) == fork
   }
+}
+
+// Where a kept node forks from the one before it is an earlier one, which is above it.
+proof fn forks_come_first(forest: Forest, chosen: [Int], kept: [Int]) {
+  require forest.is_in_order(chosen), forest.adds_forks(kept, chosen)
+  require chosen.size <= Size.max_items()
+
+  claim every i in 1..kept.size {
+    if forest.fork_of(kept[i - 1], kept[i]) is some(fork) {
+      kept[..i].has(fork) and forest.fork_of(fork, kept[i]) == fork
+    }
+  } by {
+    neighbors_give_all_forks(forest, chosen, kept)
+    fork_is_earlier(forest, kept, i)
+  }
+}
+
+// The same as `is_member_for`, in nodes and not positions.
+spec fn Forest.is_member_in_nodes(
+  self,
+  member: Member<()>,
+  chosen: [Int],
+  kept: [Int],
+  i: Int,
+) -> Bool {
+  node = kept.get(i) else return false
+  above = if i == 0 { none } else { @fork_of(kept[i - 1], node) }
+  member.node == node and member.is_chosen == chosen.has(node) and match member.edge {
+    some(edge) => edge.parent == above and edge.length == @depth_of(node) - @depth_of(edge.parent)
+    none => above is none
+  }
+}
+
+// The same as `members_form_skeleton`, in nodes. This keeps the proof of `Skeleton.dropping` short,
+// since a user's program may have to find it again for each type of summary.
+proof fn nodes_form_skeleton(forest: Forest, members: [Member<()>], chosen: [Int], kept: [Int]) {
+  spec picked = forest.ranks(chosen)
+  spec positions = forest.ranks(kept)
+
+  require forest.is_in_order(chosen), forest.adds_forks(kept, chosen)
+  require chosen.size <= Size.max_items(), members.size == kept.size
+  require every i in 0..kept.size { forest.is_member_in_nodes(members[i], chosen, kept, i) }
+  require every member in members { is_one_level_down(member, members) }
+
+  claim forest.are_members_for(members, chosen) and forest.is_matched_by(members)
+
+  prove every i in 0..kept.size { forest.is_member_for(members[i], picked, positions, i) } by {
+    member_in_positions(forest, members[i], chosen, kept, i)
+  }
+
+  neighbors_give_all_forks(forest, chosen, kept)
+  members_form_skeleton(forest, members, chosen, picked, positions)
+}
+
+proof fn member_in_positions(
+  forest: Forest,
+  member: Member<()>,
+  chosen: [Int],
+  kept: [Int],
+  i: Int,
+) {
+  require forest.is_in_order(chosen), forest.is_in_order(kept)
+  require forest.is_member_in_nodes(member, chosen, kept, i)
+
+  claim forest.is_member_for(member, forest.ranks(chosen), forest.ranks(kept), i)
 }
 
 // Whether the edge of the member at one index leads to the member at an earlier one.

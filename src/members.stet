@@ -25,6 +25,19 @@ fn Draft.new(capacity: Size) -> Draft {
 
 // A member with no hook is at the top of a tree.
 fn Draft.add(edit self, node: Int, is_chosen: Bool, hook: Hook?) {
+  // Without these, a user's proof that a drop never panics takes twice as long.
+  claim @members.size == (old @members).size + 1
+  claim every i, member in old @members { @members[i] == member }
+  claim @members.last() is some(added)
+    and added.node == node
+    and added.is_chosen == is_chosen
+    and match hook {
+      some(up) => added.edge is some(edge)
+        and edge.length == up.length
+        and edge.parent == (old @members).get(up.parent_index)?.node
+      none => added.edge is none
+    }
+
   edge = hook.map(up => {
     Edge { parent: @members[up.parent_index].node, length: up.length, summary: () }
   })
