@@ -50,7 +50,12 @@ fn TaxonomySkeleton.without<Id, Summary, Other: Owned>(
   dropped: [Id],
   summary_of: fn(Int, Int) -> Other,
 ) -> TaxonomySkeleton<Id, Other> fails NotInSkeleton<Id> {
-  in_ids(@numbered_without(dropped), @aliases, @directory, node => @member_id(node), summary_of)
+  numbered = @numbered_without(dropped)
+  (members, indexes) = members_in_ids(numbered, node => @member_id(node), summary_of)
+
+  // Here the ids came from the old members and not the directory, so this makes the proof quicker.
+  prove every i, plain in numbered.members { is_named_member(@directory.ids, plain, members[i]) }
+  TaxonomySkeleton { members, numbered, indexes, aliases: @aliases, directory: @directory }
 }
 
 fn TaxonomySkeleton.numbered_without(self, dropped: [Id]) -> Skeleton<()> fails NotInSkeleton<Id> {

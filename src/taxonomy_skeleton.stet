@@ -80,19 +80,23 @@ fn Taxonomy.skeleton_by_nodes<Id, Summary: Owned, E>(
   }
 
   numbered = @ask(chosen, nodes => @forest.skeleton(nodes))
-  in_ids(numbered, @directory.aliases, proof_only(@directory), node => @id_of(node), summary_of)
+  (members, indexes) = members_in_ids(numbered, node => @id_of(node), summary_of)
+  aliases = @directory.aliases
+  TaxonomySkeleton { members, numbered, indexes, aliases, directory: proof_only(@directory) }
 }
 
-// Gives a numbered skeleton its members' ids, and the summary for its two nodes on each edge.
-fn in_ids<Id: Key + Ordered + Copy + Owned, Summary: Owned, E>(
-  take numbered: Skeleton<()>,
-  take aliases: Frozen<Map<Id, Id>>,
-  directory: ProofOnly<Frozen<Directory<Id>>>,
+// A numbered skeleton's members with their ids and summaries, and where each id is among them.
+//
+// This can't return the whole skeleton, whose claims tie its ids and aliases to one directory. Only
+// the caller knows that they agree, and a `proved require` could stop a user's release.
+fn members_in_ids<Id: Key + Copy + Owned, Summary: Owned, E>(
+  numbered: Skeleton<()>,
   id_of: fn(Int) -> Id,
   summary_of: fn(Int, Int) -> Summary fails E,
-) -> TaxonomySkeleton<Id, Summary> fails E {
+) -> (List<Member<Summary, Id>>, Map<Id, Int>) fails E {
   members = summarized_members(numbered, id_of, summary_of)
-  TaxonomySkeleton { indexes: indexes_of(members), members, numbered, aliases, directory }
+  indexes = indexes_of(members)
+  (members, indexes)
 }
 
 fn indexes_of<Id: Key + Copy + Owned, Summary: Owned>(
