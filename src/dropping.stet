@@ -37,6 +37,8 @@ pub fn Skeleton.dropping(self, dropped: [Int]) -> Skeleton<()> fails UnknownNode
 
     prove if hook is some(up) { draft.members.get(up.parent_index)?.node == above }
     draft.add(node, is_chosen.has(node), hook)
+
+    // This halves the time of the proof, which a user's release may have to find again.
     prove forest.is_member_in_nodes(draft.members[i], chosen, kept, i)
   }
 

@@ -123,25 +123,9 @@ proof fn nodes_form_skeleton(forest: Forest, members: [Member<()>], chosen: [Int
 
   claim forest.are_members_for(members, chosen) and forest.is_matched_by(members)
 
-  prove every i in 0..kept.size { forest.is_member_for(members[i], picked, positions, i) } by {
-    member_in_positions(forest, members[i], chosen, kept, i)
-  }
-
+  prove every i in 0..kept.size { forest.is_member_for(members[i], picked, positions, i) }
   neighbors_give_all_forks(forest, chosen, kept)
   members_form_skeleton(forest, members, chosen, picked, positions)
-}
-
-proof fn member_in_positions(
-  forest: Forest,
-  member: Member<()>,
-  chosen: [Int],
-  kept: [Int],
-  i: Int,
-) {
-  require forest.is_in_order(chosen), forest.is_in_order(kept)
-  require forest.is_member_in_nodes(member, chosen, kept, i)
-
-  claim forest.is_member_for(member, forest.ranks(chosen), forest.ranks(kept), i)
 }
 
 // Whether the edge of the member at one index leads to the member at an earlier one.

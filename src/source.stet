@@ -217,12 +217,7 @@ fn one_parent_each(links: [(Int, Int?)], size: Size) -> List<Int?> {
   claim result.size == size and are_taken_from(links, result)
 
   var parents = List<Int?>.filled(size, none)
-  for done, (node, parent) in links {
-    invariant parents.size == size and are_taken_from(links[..done], parents)
-
-    parents[node] = parent
-  }
-
+  for (node, parent) in links { parents[node] = parent }
   parents
 }
 

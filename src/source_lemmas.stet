@@ -172,6 +172,7 @@ proof fn disputes_are_faults<Id: Key + Ordered + Copy + Owned>(
     }
   }
 
+  // Any two rows that give one node different parents disagree.
   prove every i, row in given.rows {
     every j in 0..links.size {
       if links[i].0 == links[j].0 and links[i].1 != links[j].1 {
